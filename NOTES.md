@@ -1,0 +1,17 @@
+# Notes
+
+## Open questions
+- **How does a guest's device get the model?** The spec doesn't say. A code holds the whole address,
+  but only the model and the alphabet that made it can read it. The model is a file that the couple
+  keeps and hands out. A code doesn't name either one, since that would cost characters.
+- **How small is a small model?** Taken as 4,096 bytes unless the user asks for another size, and
+  never more than 65,536.
+
+## Rules that must always hold
+1. My address comes back exactly, with its capitals, its parameter order and the spelling of its escapes.
+2. My code has only characters of the alphabet that I chose.
+3. No other division of my address is cheaper under the model.
+4. An address works even if it's unlike every sample.
+5. My code wastes no characters: it's never longer than its cost in bits, rounded up to a whole character.
+6. The model is never larger than I asked.
+7. A code that's been printed reads the same for good. A damaged model is refused, and not misread.
