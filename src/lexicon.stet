@@ -1,6 +1,7 @@
 // A model's pieces, and the contexts in which it predicts them.
 import ./builtins { Entry }
-import ./patterns { Matcher }
+import ./cost
+import ./patterns { Matcher, Pattern }
 
 pub const max_word_size = 64
 
@@ -12,6 +13,8 @@ pub const first_word_symbol = builtins.all.size
 pub type Lexicon {
   pub readonly words: List<Word>,
   pub readonly entries: List<Entry>,  // Indexed by symbol.
+  // For each symbol, the cost of saying what's in its open slots.
+  pub readonly slot_costs: List<u32>,
   matcher: Matcher,
   cues_ending_in: List<List<u32>>,  // For each byte, indexes into `words`, with the longest first.
 }
@@ -26,7 +29,12 @@ pub fn Lexicon.new(take words: List<Word>) -> Lexicon {
 
   for edit cues in cues_ending_in { cues.sort_by(index => -words[index].size) }
   matcher = Matcher(entries.map(entry => entry.pattern))
-  Lexicon { words, entries, matcher, cues_ending_in }
+  slot_costs = entries.map(entry => u32(slot_cost(entry.pattern)))
+  Lexicon { words, entries, slot_costs, matcher, cues_ending_in }
+}
+
+fn slot_cost(pattern: Pattern) -> Int {
+  pattern.sum(slot => if slot is :one_of(class) { cost.of_one_in(class.members().size) } else { 0 })
 }
 
 // The symbols of all the pieces that the text begins with.
