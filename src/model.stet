@@ -71,7 +71,7 @@ pub type Model {
 }
 
 pub fn Model.new(learned: Learned) -> Model {
-  pieces = Lexicon(learned.words)
+  pieces = Lexicon(copy learned.words)
   var anywhere = starts_of(pieces.entries.map(entry => entry.weight))
   for row in learned.rows[Int(Tier.anywhere)] { anywhere = row.over(anywhere) }
 
