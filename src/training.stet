@@ -3,12 +3,12 @@
 // The best odds depend on how the samples are divided, and the best divisions on the odds. So
 // training takes turns at the two.
 import parallel
-import ./builtins
-import ./division { Lattice, Piece }
+import ./division { Lattice }
 import ./fitting { Fitted, Sighting }
 import ./lexicon { Lexicon }
 import ./model { Learned, Model }
 import ./model_file
+import ./survey { Placement, placements }
 
 pub type ModelSize = Int where model_file.min_size <= it <= model_file.max_size
 
@@ -22,20 +22,6 @@ pub fn train(samples: [List<u8>], max_bytes: ModelSize) -> Learned {
   var learned = Learned {}
   for _ in 0..rounds { learned = refit(learned, distinct, max_bytes).learned }
   learned
-}
-
-// A piece, and the offset in its sample at which it begins.
-data Placement { at: Size, symbol: u32 }
-
-// Includes the end.
-fn placements(pieces: [Piece]) -> List<Placement> {
-  var placed = List<Placement>(), at = 0
-  for piece in pieces {
-    placed.push(Placement { at, symbol: piece.symbol })
-    at += piece.size
-  }
-
-  placed + [Placement { at, symbol: builtins.end_symbol }]
 }
 
 // Keeps the words, and fits new rows to the way that the old ones divide the samples.
