@@ -9,7 +9,11 @@ pub data Place { sample: u32, at: u32 }
 pub data Repeat { size: u8, first: u32, end: u32 }
 
 // A text is left out if it's followed by the same byte everywhere, since the longer text is listed.
-pub type Repeats { samples: [List<u8>], places: List<Place>, pub readonly all: List<Repeat> }
+pub type Repeats {
+  pub readonly samples: [List<u8>],
+  places: List<Place>,
+  pub readonly all: List<Repeat>,
+}
 
 // As much of what follows a place as a word could hold.
 fn text_from(samples: [List<u8>], place: Place) -> [u8] {

@@ -11,7 +11,7 @@ pub data Placement { at: Size, symbol: u32 }
 pub data WordUse { at: Size, symbol: u32, saving: Int }
 
 pub type Survey {
-  pub readonly placements: List<Placement>,
+  pub readonly placed: List<Placement>,
   pub readonly word_uses: List<WordUse>,
   pub readonly cost: Int,   // Including the end.
   costs_before: List<Int>,  // For each offset, the least that the text before it can cost.
@@ -57,7 +57,7 @@ pub fn Survey.new(model: Model, sample: [u8]) -> Survey {
   }
 
   cost = routes.costs[0] + model.odds(lattice.contexts[sample.size]).cost(builtins.end_symbol)
-  Survey { placements: placed, word_uses, cost, costs_before, costs_after: routes.costs }
+  Survey { placed, word_uses, cost, costs_before, costs_after: routes.costs }
 }
 
 // What would be saved if the bytes from `at` up to `end` could be had for nothing. It's negative if

@@ -38,3 +38,26 @@ test "any samples give a model that fits, reads back and packs any address" (
     expect codec.unpack(trained, qr, codec.pack(trained, qr, address)) == address
   }
 }
+
+fn has_word_with(learned: Learned, text: Str) -> Bool {
+  learned.words.any(word => word.contains(text))
+}
+
+test "the host, the path and the parameter's name are learned" {
+  learned = train(gift_samples, 4096)
+  expect has_word_with(learned, "https://gifts.example/list/") and has_word_with(learned, "?guest=")
+
+  // The number and the identifier hold 29 bits, which is five and a half characters.
+  for n in 1000..1020 { expect code_size(learned, gift_address(n)) <= 7 }
+}
+
+test "text that only one sample has isn't learned, however often it's there" {
+  secret = "https://gifts.example/?key=".bytes + "hunter-two/".repeat(30).bytes
+  expect not has_word_with(train(gift_samples + [secret, secret], 4096), "hunter")
+}
+
+test "the model fits at every small size" {
+  for max_bytes in model_file.min_size..100 {
+    expect model_file.write(train(gift_samples[..8], max_bytes)).size <= max_bytes
+  }
+}

@@ -1,0 +1,141 @@
+// Chooses a model's words. Like a favorite in `fitting`, a word has to save more bits on the
+// samples than the price of its bytes.
+import parallel
+import ./cost
+import ./fitting { favorite_bytes }
+import ./lexicon { Word, first_word_symbol }
+import ./repeats { Place, Repeat, Repeats }
+import ./survey { Survey }
+
+// What a word saves in all the samples. `add` has to be given them in order.
+type Savings { total: Int = 0, samples: Int = 0, last_sample: Int? = none }
+
+fn Savings.add(edit self, sample: Int, saving: Int) {
+  @total += saving
+  if @last_sample != sample { @samples += 1 }
+  @last_sample = sample
+}
+
+// In bits. One sample's worth isn't counted, so that a word has to recur. That also keeps a private
+// identifier that only one address has out of the model.
+fn Savings.profit(self, word_size: Int, price: F64) -> F64 {
+  recurring = if @samples < 2 { 0.0 } else { F64(@samples - 1) / F64(@samples) }
+  cost.in_bits(@total) * recurring - price * (F64(max_file_bytes(word_size)) + favorite_bytes)
+}
+
+// The most that a word adds to the file's list of words.
+fn max_file_bytes(word_size: Int) -> Int { word_size + 2 }
+
+// The words that earn their place.
+pub fn worth_keeping(words: [Word], surveys: [Survey], price: F64) -> List<Word> {
+  var savings = List.filled(words.size, Savings {})
+  for sample, survey in surveys {
+    for word in survey.word_uses {
+      savings[word.symbol - first_word_symbol].add(sample, word.saving)
+    }
+  }
+
+  var kept = List<Word>()
+  for index, word in words {
+    if savings[index].profit(word.size, price) > 0.0 { kept.push(word) }
+  }
+
+  kept
+}
+
+// A new word, and the places where it would be used.
+pub data Proposal { word: Word, places: List<Place> }
+
+// A repeated text, and a limit on what it would bring in as a word.
+type Candidate { repeat: Repeat, profit: F64 }
+
+fn is_better(a: Candidate, b: Candidate) -> Bool { a.profit > b.profit }
+
+// Picks the most profitable new words that fit in `room` bytes of the file.
+pub fn worth_adding(
+  repeats: Repeats,
+  words: [Word],
+  surveys: [Survey],
+  price: F64,
+  room: Int,
+) -> List<Proposal> {
+  var appraiser = Appraiser {
+    repeats,
+    surveys,
+    price,
+    piece_count: surveys.sum(survey => survey.placed.size),
+    taken: repeats.samples.map(sample => List.filled(sample.size, false)),
+  }
+
+  candidates = parallel.map(repeats.all, repeat => {
+    Candidate { repeat, profit: appraiser.appraise(repeat).profit }
+  })
+
+  var queue = Heap.of(candidates.filter(candidate => candidate.profit > 0.0), is_better)
+  var proposals = List<Proposal>(), room_left = room
+  while queue.pop(is_better) is some(candidate) {
+    word: Word = copy repeats.text_of(candidate.repeat)
+    if max_file_bytes(word.size) > room_left or words.has(word) { continue }
+
+    // A word that's been picked since may have taken some of this one's places.
+    appraisal = appraiser.appraise(candidate.repeat)
+    if appraisal.profit <= 0.0 { continue }
+    if appraisal.profit < candidate.profit {
+      queue.push(Candidate { ..candidate, profit: appraisal.profit }, is_better)
+      continue
+    }
+
+    for place in appraisal.places {
+      appraiser.taken[place.sample][place.at..place.at + word.size].fill(true)
+    }
+
+    room_left -= max_file_bytes(word.size)
+    proposals.push(Proposal { word, places: appraisal.places })
+  }
+
+  proposals
+}
+
+type Appraiser {
+  repeats: read Repeats,
+  surveys: [Survey],
+  price: F64,
+  piece_count: Int,
+  taken: List<List<Bool>>,  // The bytes of each sample that a proposal already covers.
+}
+
+type Appraisal { profit: F64, places: List<Place> }
+
+// A word's context usually makes it about this much more likely than it is overall.
+const context_gain = 4
+
+fn Appraiser.appraise(self, repeat: Repeat) -> Appraisal {
+  size = Int(repeat.size)
+  everywhere = @repeats.places_of(repeat)
+  var places = everywhere.filter(place => {
+    @saving_at(place, size) > @symbol_cost(everywhere.size)
+      and not @taken[place.sample][place.at..place.at + size].has(true)
+  })
+
+  places.sort_by(place => (place.sample, place.at))
+  var savings = Savings {}, used = List<Place>()
+  for place in places {
+    if used.last() is some(last) and last.sample == place.sample and place.at < last.at + size {
+      continue
+    }
+
+    savings.add(place.sample, @saving_at(place, size) - @symbol_cost(places.size))
+    used.push(place)
+  }
+
+  Appraisal { profit: savings.profit(size, @price), places: used }
+}
+
+fn Appraiser.saving_at(self, place: Place, size: Int) -> Int {
+  @surveys[place.sample].saving_if_free(place.at, place.at + size)
+}
+
+// A guess at what a new word will cost each time, once the odds have been fitted to it.
+fn Appraiser.symbol_cost(self, uses: Int) -> Int {
+  cost.of_one_in(1 + @piece_count / (uses * context_gain))
+}
