@@ -2,6 +2,7 @@
 //
 // A piece's cost depends on where it is in the address, and not on the pieces before it. So this is
 // a shortest path through the address's offsets, which one pass from the end finds exactly.
+import ./builtins
 import ./lexicon { Context }
 import ./model { Model }
 
@@ -28,6 +29,10 @@ pub fn Lattice.pieces_at(self, at: Int) -> List<Piece> {
     size: u8(@model.lexicon.entries[symbol].pattern.size),
     cost: odds.cost(symbol) + @model.lexicon.slot_costs[symbol],
   })
+}
+
+pub fn Lattice.end_cost(self) -> Int {
+  @model.odds(@contexts[@address.size]).cost(builtins.end_symbol)
 }
 
 // For each offset, the least that the rest of the address can cost, and the first piece of a

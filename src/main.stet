@@ -5,6 +5,7 @@ import system
 import ./alphabet { Alphabet, ForeignCharacter, Preset }
 import ./codec
 import ./coder { Unreadable }
+import ./explanation
 import ./model { Model }
 import ./model_file
 import ./training { ModelSize }
@@ -14,6 +15,8 @@ type Command =
   | train(samples: cli.FileOrDash, Training)    // learn a model from addresses, one on each line
   | pack(addresses: List<cli.AnyText>, Coding)  // print each address's code (with none, read lines)
   | unpack(codes: List<cli.AnyText>, Coding)    // print each code's address (with none, read lines)
+  // show how an address is divided, and what each piece costs
+  | explain(address: cli.AnyText, Coding)
 
 data Training {
   out: cli.File,                // where to save the model, which mustn't exist yet
@@ -100,11 +103,21 @@ fn unpack(codes: [cli.AnyText], coding: Coding) {
   })
 }
 
+fn explain(address: cli.AnyText, coding: Coding) {
+  (letters, trained) = (coding.letters(), load_model(coding.model.path()))
+  answer_each([address], bytes => {
+    code = codec.pack(trained, letters, bytes)
+    size = code.size.with_noun("character", "characters")
+    concat([explanation.explain(trained, bytes), "{size}: ", code])
+  })
+}
+
 fn run(command: Command) {
   match command {
     :train(samples, options) => train(samples.path(), options.out.path(), options.max_bytes)
     :pack(addresses, coding) => pack(addresses, coding)
     :unpack(codes, coding) => unpack(codes, coding)
+    :explain(address, coding) => explain(address, coding)
   }
 }
 

@@ -54,6 +54,14 @@ test "operands and CR LF lines give the same codes as plain lines" with scenario
   })
 }
 
+test "explain ends with the code that pack prints" with scenarios {
+  with_model(() => {
+    code = run_command("pack --model m a.example").stdout
+    shown = run_command("explain --model m a.example").stdout
+    expect shown.ends_with("bits in all\n{code.size - 1} characters: {code}")
+  })
+}
+
 test "unpack stops at a code that it can't read" with scenarios {
   with_model(() => {
     code = run_command("pack --model m a.example").stdout

@@ -56,7 +56,7 @@ pub fn Survey.new(model: Model, sample: [u8]) -> Survey {
     }
   }
 
-  cost = routes.costs[0] + model.odds(lattice.contexts[sample.size]).cost(builtins.end_symbol)
+  cost = routes.costs[0] + lattice.end_cost()
   Survey { placed, word_uses, cost, costs_before, costs_after: routes.costs }
 }
 
