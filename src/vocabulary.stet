@@ -4,6 +4,7 @@ import parallel
 import ./cost
 import ./fitting { favorite_bytes }
 import ./lexicon { Word, first_word_symbol }
+import ./model_file { shared_prefix_size }
 import ./repeats { Place, Repeat, Repeats }
 import ./survey { Survey }
 
@@ -18,13 +19,21 @@ fn Savings.add(edit self, sample: Int, saving: Int) {
 
 // In bits. One sample's worth isn't counted, so that a word has to recur. That also keeps a private
 // identifier that only one address has out of the model.
-fn Savings.profit(self, word_size: Int, price: F64) -> F64 {
+fn Savings.profit(self, file_bytes: Int, price: F64) -> F64 {
   recurring = if @samples < 2 { 0.0 } else { F64(@samples - 1) / F64(@samples) }
-  cost.in_bits(@total) * recurring - price * (F64(max_file_bytes(word_size)) + favorite_bytes)
+  cost.in_bits(@total) * recurring - price * (F64(file_bytes) + favorite_bytes)
 }
 
-// The most that a word adds to the file's list of words.
-fn max_file_bytes(word_size: Int) -> Int { word_size + 2 }
+// What a word adds to the file's list, where it shares its beginning with a neighbor.
+fn file_bytes(word: [u8], before: [Word], after: [Word]) -> Int {
+  neighbors = before.last_items(1) + after.first_items(1)
+  2 + word.size - (neighbors.map(other => shared_prefix_size(word, other)).max() else 0)
+}
+
+fn added_file_bytes(word: [u8], words: [Word]) -> Int {
+  at = words.partition_point(other => other[..] < word)
+  file_bytes(word, words[..at], words[at..])
+}
 
 // The words that earn their place.
 pub fn worth_keeping(words: [Word], surveys: [Survey], price: F64) -> List<Word> {
@@ -37,7 +46,8 @@ pub fn worth_keeping(words: [Word], surveys: [Survey], price: F64) -> List<Word>
 
   var kept = List<Word>()
   for index, word in words {
-    if savings[index].profit(word.size, price) > 0.0 { kept.push(word) }
+    bytes = file_bytes(word, words[..index], words[index + 1..])
+    if savings[index].profit(bytes, price) > 0.0 { kept.push(word) }
   }
 
   kept
@@ -61,6 +71,7 @@ pub fn worth_adding(
 ) -> List<Proposal> {
   var appraiser = Appraiser {
     repeats,
+    words,
     surveys,
     price,
     piece_count: surveys.sum(survey => survey.placed.size),
@@ -75,7 +86,8 @@ pub fn worth_adding(
   var proposals = List<Proposal>(), room_left = room
   while queue.pop(is_better) is some(candidate) {
     word: Word = copy repeats.text_of(candidate.repeat)
-    if max_file_bytes(word.size) > room_left or words.has(word) { continue }
+    most_bytes = file_bytes(word, [], [])  // Its neighbors may be about to be dropped.
+    if most_bytes > room_left or words.has(word) { continue }
 
     // A word that's been picked since may have taken some of this one's places.
     appraisal = appraiser.appraise(candidate.repeat)
@@ -89,7 +101,7 @@ pub fn worth_adding(
       appraiser.taken[place.sample][place.at..place.at + word.size].fill(true)
     }
 
-    room_left -= max_file_bytes(word.size)
+    room_left -= most_bytes
     proposals.push(Proposal { word, places: appraisal.places })
   }
 
@@ -98,6 +110,7 @@ pub fn worth_adding(
 
 type Appraiser {
   repeats: read Repeats,
+  words: [Word],
   surveys: [Survey],
   price: F64,
   piece_count: Int,
@@ -128,7 +141,8 @@ fn Appraiser.appraise(self, repeat: Repeat) -> Appraisal {
     used.push(place)
   }
 
-  Appraisal { profit: savings.profit(size, @price), places: used }
+  bytes = added_file_bytes(@repeats.text_of(repeat), @words)
+  Appraisal { profit: savings.profit(bytes, @price), places: used }
 }
 
 fn Appraiser.saving_at(self, place: Place, size: Int) -> Int {
