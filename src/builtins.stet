@@ -23,7 +23,15 @@ fn list_all() -> List<Entry> {
     entries.push(Entry { kind: :character, pattern: literal([c]), weight: character_weight(c) })
   }
 
-  entries + escapes() + numbers() + identifiers()
+  entries + escapes() + numbers() + identifiers() + web_words()
+}
+
+// What addresses everywhere have, which a handful of samples may not show.
+fn web_words() -> List<Entry> {
+  [
+    "http://", "http://www.", "https://", "https://www.", ".com", ".com/", ".org/", ".net/",
+    ".html", ".php", "index", "id=",
+  ].map(text => Entry { kind: :known, pattern: literal(text), weight: 4_000 })
 }
 
 // Uses of a to z in a thousand letters of English, with the rarest rounded up.

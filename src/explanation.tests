@@ -15,7 +15,7 @@ test "each piece has a line, and neighboring characters share one" {
 }
 
 test "the end costs its share of the built-in weights" {
-  expect explain(Model(Learned {}), "") == "    5.0  end\n    5.0  bits in all\n"
+  expect explain(Model(Learned {}), "") == "    5.1  end\n    5.1  bits in all\n"
 }
 
 test "control characters aren't sent to the terminal" {

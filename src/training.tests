@@ -45,7 +45,7 @@ fn has_word_with(learned: Learned, text: Str) -> Bool {
 
 test "the host, the path and the parameter's name are learned" {
   learned = train(gift_samples, 4096)
-  expect has_word_with(learned, "https://gifts.example/list/") and has_word_with(learned, "?guest=")
+  expect learned.words.map(word => word.utf8_lossy()) == ["?guest=", "gifts.example/list/"]
 
   // The number and the identifier hold 29 bits, which is five and a half characters.
   for n in 1000..1020 { expect code_size(learned, gift_address(n)) <= 7 }
