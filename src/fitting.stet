@@ -27,6 +27,8 @@ const row_bytes = 3.0
 pub fn fit(pieces: Lexicon, counts: Map<Sighting, Int>, max_bytes: Int) -> Fitted {
   require fits(Learned { words: pieces.words }, max_bytes)
 
+  claim fits(result.learned, max_bytes)
+
   evidence = Evidence(pieces, counts)
   var best = fit_at_price(pieces, evidence, min_price), too_low = min_price
   while not fits(best.learned, max_bytes) {
@@ -35,6 +37,8 @@ pub fn fit(pieces: Lexicon, counts: Map<Sighting, Int>, max_bytes: Int) -> Fitte
   }
 
   while best.price > 1.02 * too_low {
+    invariant fits(best.learned, max_bytes)
+
     between = fit_at_price(pieces, evidence, (too_low * best.price).sqrt())
     if fits(between.learned, max_bytes) { best = between } else { too_low = between.price }
   }
@@ -42,7 +46,9 @@ pub fn fit(pieces: Lexicon, counts: Map<Sighting, Int>, max_bytes: Int) -> Fitte
   best
 }
 
-fn fits(learned: Learned, max_bytes: Int) -> Bool { model_file.write(learned).size <= max_bytes }
+pub fn fits(learned: Learned, max_bytes: Int) -> Bool {
+  model_file.write(learned).size <= max_bytes
+}
 
 fn fit_at_price(pieces: Lexicon, evidence: Evidence, price: F64) -> Fitted {
   Fitted { learned: Learned { words: pieces.words, rows: evidence.rows(price) }, price }

@@ -27,8 +27,10 @@ pub fn train(listed: [List<u8>], max_bytes: ModelSize) -> Learned {
 
   // Each change of words is a guess, so a later round isn't always better.
   var fitted = refit(Learned {}, samples, max_bytes)
-  var best = Learned {}, best_score = F64.infinity()
+  var best = fitted.learned, best_score = F64.infinity()
   for round in 0..=rounds {
+    invariant fitting.fits(best, max_bytes) and fitting.fits(fitted.learned, max_bytes)
+
     current = Model(fitted.learned)
     surveys = parallel.map(samples, sample => Survey(current, sample))
     score = cost.in_bits(surveys.sum(survey => survey.cost))
@@ -79,6 +81,8 @@ fn room_for_words(kept: [Word], max_bytes: Int) -> Int {
 
 // Keeps the words, and fits new rows to the way that the old ones divide the samples.
 fn refit(learned: Learned, samples: [List<u8>], max_bytes: Int) -> Fitted {
+  claim fitting.fits(result.learned, max_bytes)
+
   current = Model(learned)
   placed = parallel.map(samples, sample => placements(Lattice(current, sample).cheapest()))
   fit_to(current.lexicon, samples, placed, max_bytes)
