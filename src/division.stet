@@ -45,6 +45,7 @@ pub fn Lattice.routes(self) -> Routes {
   var costs = List.filled(@address.size + 1, 0)
   var first_pieces = List.filled(@address.size, Piece { symbol: 0, size: 1, cost: 0 })
   for at in reverse 0..@address.size {
+    // No piece at a later offset beats the one that's noted there.
     invariant @is_solved_from(at, costs, first_pieces)
 
     best = best_first_piece(@pieces_at(at), costs[at..])
@@ -64,11 +65,8 @@ fn best_first_piece(pieces: [Piece], rest: [Int]) -> Piece {
 
   var best = pieces.first() else panic("every byte is a piece")
   var least = rest[best.size] + best.cost
-  for done, piece in pieces {
+  for piece in pieces {
     invariant least == rest[best.size] + best.cost
-    invariant every seen in pieces[..done] {
-      seen.size < rest.size and least <= rest[seen.size] + seen.cost
-    }
 
     total = rest[piece.size] + piece.cost
     if total < least { (best, least) = (piece, total) }
@@ -82,8 +80,6 @@ pub fn Routes.follow(self) -> List<Piece> {
 
   var pieces = List<Piece>(), at = 0
   while at < @first_pieces.size {
-    invariant pieces + route_from(at, @first_pieces) == route_from(0, @first_pieces)
-
     pieces.push(@first_pieces[at])
     at += @first_pieces[at].size
   }

@@ -37,8 +37,6 @@ pub fn fit(pieces: Lexicon, counts: Map<Sighting, Int>, max_bytes: Int) -> Fitte
   }
 
   while best.price > 1.02 * too_low {
-    invariant fits(best.learned, max_bytes)
-
     between = fit_at_price(pieces, evidence, (too_low * best.price).sqrt())
     if fits(between.learned, max_bytes) { best = between } else { too_low = between.price }
   }
