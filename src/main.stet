@@ -20,7 +20,7 @@ type Command =
 
 data Training {
   out: cli.File,                // where to save the model, which mustn't exist yet
-  max_bytes: ModelSize = 4096,  // the most that the model may take, from 12 to 65536
+  max_bytes: ModelSize = 4096,  // the most bytes that the model may take
 }
 
 // These have no short names, since a code such as "-m3" would look like one.

@@ -76,7 +76,7 @@ fn change_words(fitted: Fitted, repeats: Repeats, surveys: [Survey], max_bytes: 
 // leave some of the file for the rows.
 fn room_for_words(kept: [Word], max_bytes: Int) -> Int {
   used = model_file.write(Learned { words: kept }).size - model_file.min_size
-  min((max_bytes - model_file.min_size) * 2 / 3 - used, max(max_bytes / 8, 128))
+  min((max_bytes - model_file.min_size) * 7 / 8 - used, max(max_bytes / 8, 128))
 }
 
 // Keeps the words, and fits new rows to the way that the old ones divide the samples.

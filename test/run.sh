@@ -16,3 +16,6 @@ done
 odd=$(printf 'a\377\376\r\n\033b')
 code=$("$PROGRAM" pack --model model "$odd")
 test "$("$PROGRAM" unpack --model model -- "$code")" = "$odd"
+
+# Every character counts, so training mustn't get worse. It gives about 30.5 for each address.
+test "$(tr -d '\n' < qr.codes | wc -c)" -le $((31 * 60))
