@@ -60,7 +60,16 @@ fn load_model(path: Path) -> Model {
   Model(model_file.read(file) catch e { fail Failure.bad_setup("{path}: {e.message}") })
 }
 
+// Whether this is the alphabet that the options ask for.
+spec fn Coding.asks_for(self, letters: Alphabet) -> Bool {
+  if @characters is some(own) { return letters.characters == own.text().bytes }
+  if @alphabet is some(named) { return letters.characters == named.characters.bytes }
+  letters.characters == Preset.qr.characters.bytes
+}
+
 fn Coding.letters(self) -> Alphabet {
+  claim if succeeds { @asks_for(result) }
+
   characters = if @characters is some(own) {
     own.text()
   } else {
@@ -84,11 +93,15 @@ fn answer_each(operands: [cli.AnyText], answer: fn([u8]) -> List<u8> fails Failu
 }
 
 fn pack(addresses: [cli.AnyText], coding: Coding) {
+  claim before codec.pack(_, used, _) { coding.asks_for(used) }
+
   (letters, trained) = (coding.letters(), load_model(coding.model.path()))
   answer_each(addresses, address => codec.pack(trained, letters, address))
 }
 
 fn unpack(codes: [cli.AnyText], coding: Coding) {
+  claim before codec.unpack(_, used, _) { coding.asks_for(used) }
+
   (letters, trained) = (coding.letters(), load_model(coding.model.path()))
   var number = 0
   answer_each(codes, code => {
@@ -104,6 +117,8 @@ fn unpack(codes: [cli.AnyText], coding: Coding) {
 }
 
 fn explain(address: cli.AnyText, coding: Coding) {
+  claim before codec.pack(_, used, _) { coding.asks_for(used) }
+
   (letters, trained) = (coding.letters(), load_model(coding.model.path()))
   answer_each([address], bytes => {
     code = codec.pack(trained, letters, bytes)

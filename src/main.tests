@@ -25,21 +25,55 @@ fn failure(exit_code: u8, message: Str) -> CommandResult {
   CommandResult { exit_code, stderr: "shortlink: {message}\n" }
 }
 
-table Choice | option: Str         | allowed: Str {
-  unchosen   | ""                  | Preset.qr.characters
-  url        | "--alphabet url"    | Preset.url.characters
-  digits     | "--alphabet digits" | "0123456789"
-  own        | "--characters -m"   | "-m"
+// The characters are written out as README.md describes them, and not taken from `Preset`.
+const digits = "0123456789"
+const capitals = "ABCDEFGHIJKLMNOPQRSTUVWXYZ"
+const small_letters = "abcdefghijklmnopqrstuvwxyz"
+
+type Choice = unchosen | qr | url | typed | digits | ascii | own
+
+fn Choice.option(self) -> Text {
+  match self {
+    :unchosen => ""
+    :own => "--characters -m"
+    :qr | :url | :typed | :digits | :ascii => "--alphabet {@name}"
+  }
+}
+
+fn Choice.allowed(self) -> List<u8> {
+  match self {
+    :unchosen | :qr => concat([digits, capitals, "$%*+-./:"])
+    :url => concat([digits, capitals, small_letters, "-_"])
+    :typed => concat([digits, capitals]).filter(c => not "ILOU".bytes.has(c))
+    :digits => concat([digits])
+    :ascii => List.filled_by(94, i => u8('!' + i))
+    :own => concat(["-m"])
+  }
+}
+
+test "each alphabet's name gives its characters, in their order" with scenarios {
+  choice = each(Choice.all)
+  address = List.filled_by(300, i => "{i * 7919 % 10_007}").join("/")
+  with_model(() => {
+    trained = Model(model_file.read(read_file_bytes("m") else panic("train saved it")))
+    code = codec.pack(trained, Alphabet(choice.allowed()), address).utf8_lossy()
+    expect Set.of(code.bytes) == Set.of(choice.allowed())
+
+    options = "--model m {choice.option()}"
+    expect run_command("pack {options} {address}") == CommandResult { stdout: "{code}\n" }
+    expect run_command("explain {options} {address}").stdout.ends_with(" characters: {code}\n")
+    expect run_command("unpack {options}", input: code) == CommandResult { stdout: "{address}\n" }
+  })
 }
 
 test "lines come back exactly, from codes in the chosen alphabet" with scenarios {
   choice = each(Choice.all)
   input = "https://gifts.example/list/5150?guest=Dee\n\n HTTP://b.EXAMPLE/%c3%A9?z=1&a=é \n"
   with_model(() => {
-    codes = run_command("pack --model m {choice.option}", input: input).stdout
+    codes = run_command("pack --model m {choice.option()}", input: input).stdout
     expect codes.lines().size == 3
-    expect codes.bytes.all(c => c == '\n' or choice.allowed.bytes.has(c))
-    expect run_command("unpack --model m {choice.option}", input: codes)
+    expect codes.bytes.all(c => c == '\n' or choice.allowed().has(c))
+    expect run_command("unpack --model m {choice.option()}", input: codes)
       == CommandResult { stdout: input }
   })
 }
