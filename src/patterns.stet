@@ -1,6 +1,7 @@
 // Every piece of an address is a pattern: a row of slots that each hold one byte. A known piece
 // fixes all of its bytes. A number, an escape or an identifier leaves some open, and the code says
 // which member of the slot's class each one is.
+part proofs/patterns
 
 pub type CharClass =
   | digit
@@ -52,13 +53,34 @@ const class_bits =
   every_byte.map(c => { CharClass.all.sum(class => Int(class.has(c)) << Int(class)) })
 
 // The members are in ascending order.
-pub fn CharClass.members(self) -> [u8] { class_members[Int(self)] }
+pub fn CharClass.members(self) -> [u8] {
+  claim never panics
+  claim 1 <= result.size <= 256
+
+  class_members[Int(self)]
+}
+
+pub spec fn Slot.can_hold(self, c: u8) -> Bool {
+  match self {
+    :exactly(only) => c == only
+    :one_of(class) => class.members().has(c)
+  }
+}
 
 pub fn Slot.accepts(self, c: u8) -> Bool {
+  claim never panics
+  claim result == @can_hold(c)
+
+  proof tables_agree()
   match self {
     :exactly(only) => c == only
     :one_of(class) => (class_bits[c] >> Int(class)) & 1 == 1
   }
+}
+
+// Whether the text begins with bytes that the pattern's slots can hold.
+pub spec fn begins_with(text: [u8], pattern: [Slot]) -> Bool {
+  pattern.size <= text.size and every i in 0..pattern.size { pattern[i].can_hold(text[i]) }
 }
 
 pub fn literal(text: [u8]) -> Pattern { text.map(c => Slot.exactly(c)) }
@@ -70,51 +92,156 @@ pub fn run_of(class: CharClass, size: Size) -> Pattern { List.filled(size, Slot.
 pub type Matcher {
   nodes: List<Node>,
   first_nodes: List<List<u32>>,  // For each byte, the root's children that accept it.
+  pub readonly patterns: ProofOnly<List<Pattern>>,
+  paths: ProofOnly<List<List<Slot>>>,  // For each node, the slots that lead to it.
+  trails: ProofOnly<List<List<u32>>>,  // For each pattern, the nodes that it leads through.
 }
+  claim has_only(@nodes, @paths, @patterns)
+  claim has_all(@nodes, @trails, @patterns)
+  claim @first_nodes.size == 256
+  claim every c in 0..256 { are_children_for(@first_nodes[c], @nodes[0], u8(c)) }
 
 type Node { branches: List<Branch> = [], patterns: List<u32> = [] }
 type Branch { slot: Slot, node: u32 }
 
 // An empty pattern is never found.
 pub fn Matcher.new(patterns: [Pattern]) -> Matcher {
+  claim result.patterns == patterns
+
   var nodes: List<Node> = [Node {}]
+  spec var paths: List<List<Slot>> = [[]]
+  spec var trails: List<List<u32>> = []
   for index, pattern in patterns {
+    invariant has_only(nodes, paths, patterns) and has_all(nodes, trails, patterns[..index])
+
     var at: u32 = 0
-    for slot in pattern {
-      if nodes[at].branches.first_where(branch => branch.slot == slot) is some(branch) {
-        at = branch.node
-      } else {
-        child = u32(nodes.size)
-        nodes[at].branches.push(Branch { slot, node: child })
-        nodes.push(Node {})
-        at = child
-      }
+    spec var trail: List<u32> = [0]
+    for depth, slot in pattern {
+      invariant has_only(nodes, paths, patterns) and has_all(nodes, trails, patterns[..index])
+      invariant is_trail(nodes, trail, pattern[..depth]) and trail[depth] == at
+      invariant paths[at] == pattern[..depth]
+
+      spec before = nodes
+      child = child_of(edit nodes, at, slot)
+      proof growth_keeps_all(before, nodes, trails, patterns[..index])
+      proof growth_keeps_trail(before, nodes, trail, pattern[..depth])
+      spec paths = if nodes.size > before.size { paths + [paths[at] + [slot]] } else { paths }
+      spec trail = trail + [child]
+      at = child
     }
 
+    spec before = nodes
     nodes[at].patterns.push(u32(index))
+    proof growth_keeps_all(before, nodes, trails, patterns[..index])
+    proof growth_keeps_trail(before, nodes, trail, pattern)
+    spec trails = trails + [trail]
   }
 
-  first_nodes = every_byte.map(c => {
-    nodes[0].branches.filter(branch => branch.slot.accepts(c)).map(branch => branch.node)
-  })
+  first_nodes = List.filled_by(256, c => nodes[0].children_for(u8(c)))
+  Matcher {
+    nodes,
+    first_nodes,
+    patterns: proof_only(patterns),
+    paths: proof_only(paths),
+    trails: proof_only(trails),
+  }
+}
 
-  Matcher { nodes, first_nodes }
+// Adds the child if there's none.
+fn child_of(edit nodes: List<Node>, parent: u32, slot: Slot) -> u32 {
+  require parent < nodes.size
+
+  claim has_grown(old nodes, nodes) and nodes[parent].branches.has(Branch { slot, node: result })
+  claim nodes == old nodes
+    or result == old nodes.size
+      and nodes == (old nodes).with_item_at(parent, nodes[parent]) + [Node {}]
+      and nodes[parent].patterns == (old nodes)[parent].patterns
+      and nodes[parent].branches == (old nodes)[parent].branches + [Branch { slot, node: result }]
+
+  if nodes[parent].branches.first_where(branch => branch.slot == slot) is some(branch) {
+    return branch.node
+  }
+
+  child = u32(nodes.size)
+  nodes[parent].branches.push(Branch { slot, node: child })
+  nodes.push(Node {})
+  child
+}
+
+fn Node.children_for(self, c: u8) -> List<u32> {
+  claim are_children_for(result, self, c)
+
+  @branches.filter(branch => branch.slot.accepts(c)).map(branch => branch.node)
+}
+
+// Whether the text begins with the pattern that has this index.
+pub spec fn Matcher.matches(self, index: Int, text: [u8]) -> Bool {
+  0 <= index < @patterns.size and @patterns[index].size > 0 and begins_with(text, @patterns[index])
 }
 
 // Returns the patterns' indexes, in no special order.
 pub fn Matcher.prefixes_of(self, text: [u8]) -> List<u32> {
+  claim never panics except ["deep recursion"]
+  claim terminates
+  claim every index in result { @matches(index, text) }
+  claim every index in 0..@patterns.size {
+    if @matches(index, text) { result.has(u32(index)) }
+  }
+
   var found = List<u32>()
   if text.first() is some(c) {
-    for node in @first_nodes[c] { @collect(node, text[1..], edit found) }
+    prove are_children_for(@first_nodes[c], @nodes[0], c)
+    for i, node in @first_nodes[c] {
+      invariant every index in found { @matches(index, text) }
+      invariant every index in 0..@patterns.size {
+        if @matches(index, text) and @first_nodes[c][..i].has(@trails[index][1]) {
+          found.has(u32(index))
+        }
+      }
+
+      @collect(node, text, 1, edit found)
+    }
   }
 
   found
 }
 
-fn Matcher.collect(self, node: u32, rest: [u8], edit found: List<u32>) {
-  for index in @nodes[node].patterns { found.push(index) }
-  c = rest.first() else return
-  for branch in @nodes[node].branches {
-    if branch.slot.accepts(c) { @collect(branch.node, rest[1..], edit found) }
+// Adds the matches at this node and below it. The text's first `depth` bytes have led here.
+fn Matcher.collect(self, node: u32, text: [u8], depth: Size, edit found: List<u32>) {
+  proved require node < @nodes.size and depth == @paths[node].size and depth >= 1
+  proved require begins_with(text, @paths[node])
+  decreases text.size - depth
+
+  claim never panics except ["deep recursion"]
+  claim terminates
+  claim every index in old found { found.has(index) }
+  claim every index in found { (old found).has(index) or @matches(index, text) }
+  claim every index in 0..@patterns.size {
+    if @matches(index, text) and @trails[index].get(depth) == node { found.has(u32(index)) }
+  }
+
+  for i, index in @nodes[node].patterns {
+    invariant found == old found + @nodes[node].patterns[..i]
+
+    found.push(index)
+  }
+
+  c = text.get(depth) else return
+  for i, branch in @nodes[node].branches {
+    invariant every index in old found { found.has(index) }
+    invariant every index in @nodes[node].patterns { found.has(index) }
+    invariant every index in found { (old found).has(index) or @matches(index, text) }
+    invariant every index in 0..@patterns.size {
+      if @matches(index, text)
+          and @patterns[index].size > depth
+          and @nodes[node].branches[..i].has(Branch {
+            slot: @patterns[index][depth],
+            node: @trails[index][depth + 1],
+          }) {
+        found.has(u32(index))
+      }
+    }
+
+    if branch.slot.accepts(c) { @collect(branch.node, text, depth + 1, edit found) }
   }
 }
