@@ -17,6 +17,16 @@ pub const words_weight = 100_000
 
 pub const all: List<Entry> = list_all()
 
+// Every byte is a piece by itself, so any address can be divided. Only the end is empty, and no
+// piece is impossible.
+pub proof fn suit_any_address() {
+  claim every c in 0..256 { all[1 + c].pattern == [patterns.Slot.exactly(u8(c))] }
+  claim all[end_symbol].pattern.size == 0
+  claim every symbol in 1..all.size { 1 <= all[symbol].pattern.size <= max_run }
+  claim every symbol in 0..all.size { all[symbol].weight >= 1 }
+  claim all.sum(entry => entry.weight) <= 2_000_000
+}
+
 fn list_all() -> List<Entry> {
   var entries: List<Entry> = [Entry { kind: :end, pattern: [], weight: 30_000 }]
   for c in every_byte {

@@ -12,12 +12,66 @@ const fractions: List<u32> = List.filled_by(257, i => {
 pub fn of_one_in(count: Int) -> u32 {
   require 1 <= count <= 1 << 40
 
+  claim never panics
+  claim result <= 41 * per_bit
+
   whole = u64(count).bit_width() - 1
-  mantissa = (count << (40 - whole)) >> 16  // The leading 1, 8 bits of index and 16 to interpolate.
+  mantissa = (count << (40 - whole)) >> 16
+  u32(whole * per_bit + fraction_of(mantissa))
+}
+
+// The mantissa has a leading 1, 8 bits of index and 16 to interpolate.
+fn fraction_of(mantissa: Int) -> Int {
+  require 1 << 24 <= mantissa < 1 << 25
+
+  claim never panics
+  claim 0 <= result <= per_bit
+
+  proof fractions_rise()
   index = (mantissa >> 16) & 255
   (below, above) = (Int(fractions[index]), Int(fractions[index + 1]))
   fraction = below + (((above - below) * (mantissa & 0xffff)) >> 16)
-  u32(whole * per_bit + ((fraction + 128) >> 8))
+  (fraction + 128) >> 8
 }
 
 pub fn in_bits(cost: Int) -> F64 { F64(cost) / F64(per_bit) }
+
+// So a choice's cost, which is the difference of two of these, is never negative.
+pub proof fn more_cost_no_less(fewer: Int, more: Int) {
+  require 1 <= fewer <= more <= 1 << 40
+
+  claim of_one_in(fewer) <= of_one_in(more)
+
+  spec low = u64(fewer).bit_width() - 1
+  spec high = u64(more).bit_width() - 1
+  prove low <= high
+  if low == high {
+    prove (fewer << (40 - low)) <= (more << (40 - low)) by { cases low }
+    fraction_rises((fewer << (40 - low)) >> 16, (more << (40 - low)) >> 16)
+  }
+}
+
+proof fn fractions_rise() {
+  claim every j in 0..=256 {
+    every i in 0..=j { fractions[i] <= fractions[j] <= 1 << 24 }
+  }
+}
+
+proof fn fraction_rises(low: Int, high: Int) {
+  require 1 << 24 <= low <= high < 1 << 25
+
+  claim fraction_of(low) <= fraction_of(high)
+
+  fractions_rise()
+  spec i = (low >> 16) & 255
+  spec j = (high >> 16) & 255
+  spec rise = Int(fractions[i + 1]) - Int(fractions[i])
+  prove i <= j
+  if i == j {
+    mul_monotonic(low & 0xffff, high & 0xffff, rise)
+  } else {
+    mul_monotonic(low & 0xffff, 1 << 16, rise)
+    mul_nonnegative(Int(fractions[j + 1]) - Int(fractions[j]), high & 0xffff)
+    prove fractions[i + 1] <= fractions[j]
+  }
+}
