@@ -4,6 +4,7 @@
 // starts as 0 to 1, and the code is the shortest fraction in the range that's left. Only a window
 // of about 61 bits of the range is kept, and digits leave it as the range narrows.
 import ./alphabet { Base }
+import ./cost
 import ./exact_coder { Range, code_for, places, range_after, unit, without_last_zero }
 import ./numerals { are_digits, number }
 
@@ -19,6 +20,10 @@ const max_dropped_zeros = 2
 // A choice, whose probability is size / total.
 pub data Interval { start: Int, size: Int, total: Int }
   where 0 <= start, 1 <= size <= total <= max_total, start <= total - size
+
+pub spec fn Interval.holds(self, point: Int) -> Bool { @start <= point < @start + @size }
+
+pub spec fn Interval.cost(self) -> Int { Int(cost.of_one_in(@total)) - Int(cost.of_one_in(@size)) }
 
 // The digits aren't what an Encoder would write.
 pub data Unreadable {}

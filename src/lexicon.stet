@@ -142,7 +142,7 @@ pub type Context {
 pub const start = Context {}
 
 // Whether the context's cue is one of these words.
-pub spec fn Lexicon.knows(self, context: Context) -> Bool { context.cue <= @words.size }
+pub fn Lexicon.knows(self, context: Context) -> Bool { context.cue <= @words.size }
 
 // The context at the end of `text`, given the one before its last byte.
 pub fn Lexicon.advance(self, context: Context, text: [u8]) -> Context {
