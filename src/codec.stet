@@ -7,7 +7,7 @@ import ./builtins { end_symbol }
 import ./coder { Decoder, Encoder, Interval, Unreadable }
 import ./division { Lattice }
 import ./lexicon
-import ./model { Model }
+import ./model { Model, Odds }
 import ./patterns { Slot }
 
 pub fn pack(model: Model, letters: Alphabet, address: [u8]) -> List<u8> {
@@ -45,16 +45,23 @@ fn encode(model: Model, letters: Alphabet, address: [u8]) -> List<u8> {
 // This reads any division, and not just the cheapest, so printed codes don't depend on the search.
 pub fn unpack(model: Model, letters: Alphabet, code: [u8]) -> List<u8>
     fails ForeignCharacter | Unreadable {
+  claim never panics
+  claim terminates
+
   digits = letters.digits_of(code)
   var decoder = Decoder(digits, letters.base())
   var address = List<u8>(), context = lexicon.start
   loop {
-    odds = model.odds(context)
-    symbol = odds.symbol_at(decoder.point(odds.total))
-    decoder.accept(odds.interval(symbol))
+    invariant model.lexicon.knows(context) and decoder.choices_left() >= 0
+    decreases decoder.choices_left()
+
+    symbol = read_symbol(edit decoder, model.odds(context))
     if symbol == end_symbol { break }
 
+    spec left = decoder.choices_left()
     for slot in model.lexicon.entries[symbol].pattern {
+      invariant model.lexicon.knows(context) and 0 <= decoder.choices_left() <= left
+
       address.push(read_slot(edit decoder, slot))
       context = model.lexicon.advance(context, address)
     }
@@ -64,7 +71,24 @@ pub fn unpack(model: Model, letters: Alphabet, code: [u8]) -> List<u8>
   address
 }
 
-fn read_slot(edit decoder: Decoder, slot: Slot) -> u8 {
+fn read_symbol(edit decoder: Decoder, odds: Odds) -> Int fails Unreadable {
+  claim never panics
+  claim terminates
+  claim if succeeds { 0 <= result < odds.symbol_count() }
+  claim if succeeds { 0 <= decoder.choices_left() < old decoder.choices_left() }
+
+  symbol = odds.symbol_at(decoder.point(odds.total))
+  decoder.accept(odds.interval(symbol))
+  symbol
+}
+
+fn read_slot(edit decoder: Decoder, slot: Slot) -> u8 fails Unreadable {
+  proved require decoder.choices_left() >= 0
+
+  claim never panics
+  claim terminates
+  claim if succeeds { 0 <= decoder.choices_left() <= old decoder.choices_left() }
+
   match slot {
     :exactly(c) => c
     :one_of(class) => {

@@ -5,7 +5,7 @@
 // of about 61 bits of the range is kept, and digits leave it as the range narrows.
 import ./alphabet { Base }
 import ./cost
-import ./exact_coder { Range, code_for, places, range_after, unit, without_last_zero }
+import ./exact_coder { Range, code_for, places, point_after, range_after, unit, without_last_zero }
 import ./numerals { are_digits, number }
 
 // The range is always wider than 2^47, so rounding costs such a choice under 0.0004 bits.
@@ -188,32 +188,58 @@ pub fn Encoder.finish(take self) -> List<u8> {
 
 // For each choice, call `point`, find the interval that holds the answer, and pass it to `accept`.
 pub type Decoder {
-  code: [u8],
-  echo: Encoder,    // Makes the same choices, so it has the range, and what the code should be.
-  offset: Int = 0,  // How far the code is above the bottom of the range.
-  digits_read: Size = 0,
+  pub readonly code: [u8],
+  // Makes the same choices, so it has the range, and what the code should be.
+  pub readonly echo: Encoder,
+  offset: Int,  // How far the code is above the bottom of the range.
+  digits_read: Size,
+}
+  claim are_digits(@code, @echo.base)
+  claim @digits_read == @echo.digits.size + places(@echo.base)
+  claim @offset == range_after(@echo.choices, @echo.base).offset_of(@code, @echo.base)
+  claim 0 <= @offset < @echo.width
+
+// A limit on the choices that are left in the code, which shows that reading it comes to an end.
+pub spec fn Decoder.choices_left(self) -> Int {
+  (@code.size + max_dropped_zeros - @echo.digits.size) * max_window + @echo.width
 }
 
 pub fn Decoder.new(code: [u8], base: Base) -> Decoder {
-  var decoder = Decoder { code, echo: Encoder(base) }
-  var place = 1
-  while place < decoder.echo.window {
-    decoder.read_digit()
+  proved require are_digits(code, base)
+
+  claim never panics
+  claim terminates
+  claim result.code == code and result.echo.base == base and result.echo.choices == []
+  claim result.choices_left() >= 0
+
+  echo = Encoder(base)
+  var offset = 0, digits_read = 0, place = 1
+  while place < echo.window {
+    invariant 0 <= digits_read <= places(base) and place == Int(base).power(digits_read)
+    invariant offset == number(code, base, digits_read) and 0 <= offset < place <= echo.window
+    decreases places(base) - digits_read
+
+    proof power_grows_with_exponent(base, digits_read, places(base))
+    offset = offset * base + digit_at(code, digits_read)
+    digits_read += 1
     place *= base
   }
 
-  decoder
+  proof power_grows_with_exponent(base, digits_read, places(base))
+  Decoder { code, echo, offset, digits_read }
 }
 
 // A fraction goes on with zeros after its last digit.
-fn Decoder.read_digit(edit self) {
-  @offset = @offset * @echo.base + Int(@code.get(@digits_read) else 0)
-  @digits_read += 1
-}
+fn digit_at(code: [u8], at: Int) -> Int { Int(code.get(at) else 0) }
 
 // Returns where the code lies in the range, on a scale from 0 up to total.
 pub fn Decoder.point(self, total: Int) -> Int fails Unreadable {
   require 1 <= total <= max_total
+
+  spec exact = point_after(@echo.choices, @code, @echo.base, total)
+  claim never panics
+  claim succeeds == (exact < total)
+  claim if succeeds { result == exact and result >= 0 }
 
   point = @offset / (@echo.width / total)
   if point >= total { fail Unreadable {} }  // Rounding leaves a sliver that no choice has.
@@ -221,15 +247,49 @@ pub fn Decoder.point(self, total: Int) -> Int fails Unreadable {
 }
 
 pub fn Decoder.accept(edit self, choice: Interval) fails Unreadable {
+  proved require choice.holds(point_after(@echo.choices, @code, @echo.base, choice.total))
+
+  claim never panics
+  claim terminates
+  claim @code == old @code and @echo.base == old @echo.base
+  claim @echo.choices == old @echo.choices + [choice]
+  claim succeeds == (range_after(@echo.choices, @echo.base).shifts <= @code.size + 2)
+  claim if succeeds { 0 <= @choices_left() <= old @choices_left() }
+  claim if choice.size < choice.total { @choices_left() < old @choices_left() }
+
+  spec base = @echo.base
+  spec before = range_after(@echo.choices, base)
+  proof exact_coder.narrowing_holds_its_points(before, choice, @code, base)
+  proof exact_coder.last_choice_narrows(@echo.choices, choice, @code, base)
+  proof exact_coder.narrowing_stays_inside(before, choice)
+  spec var range = before.narrowed(choice)
+
   @offset -= @echo.width / choice.total * choice.start
   written = @echo.digits.size
   @echo.put(choice)
+  for shifts in written..@echo.digits.size {
+    invariant range.shifts == shifts and @digits_read == shifts + places(base)
+    invariant range.widened(base) == range_after(@echo.choices, base)
+    invariant @offset == range.offset_of(@code, base) and 0 <= @offset < range.width
+
+    prove range.width <= unit(base) and range.widened(base) == range.shifted(base).widened(base)
+    proof exact_coder.shifting_keeps_fractions(range, @code, base)
+    proof mul_monotonic(@offset, unit(base), base)
+    @offset = @offset * @echo.base + digit_at(@code, @digits_read)
+    @digits_read += 1
+    spec range = range.shifted(base)
+  }
+
+  prove range.widened(base) == range
   if @echo.digits.size > @code.size + max_dropped_zeros { fail Unreadable {} }
-  for _ in written..@echo.digits.size { @read_digit() }
 }
 
 // Many fractions lie in the last range. Accepting just one of them catches most typing mistakes,
 // and costs no characters.
 pub fn Decoder.finish(take self) fails Unreadable {
+  claim never panics
+  claim terminates
+  claim succeeds == (@code == code_for(@echo.choices, @echo.base))
+
   if (take @echo).finish() != @code { fail Unreadable {} }
 }

@@ -6,7 +6,10 @@ import ./numerals { are_digits, logarithm, number, numeral }
 
 // How many digits the coder's window holds.
 pub spec fn places(base: Base) -> Int {
-  claim result >= 1
+  claim 1 <= result <= 61
+
+  proof power_grows_with_base(2, base, logarithm(1 << 61, base))
+  proof power_grows_with_exponent(2, 62, logarithm(1 << 61, base))
 
   logarithm(1 << 61, base)
 }
@@ -57,7 +60,7 @@ pub spec fn Range.shifted(self, base: Base) -> Range {
 pub spec fn Range.widened(self, base: Base) -> Range {
   decreases unit(base) + 1 - @width
 
-  claim result.shifts >= @shifts
+  claim result.shifts > @shifts or result == self
   claim if @is_valid(base) { result.is_valid(base) and result.width > unit(base) }
 
   if 1 <= @width <= unit(base) { @shifted(base).widened(base) } else { self }
@@ -80,6 +83,7 @@ pub proof fn narrowing_stays_inside(range: Range, choice: Interval) {
   spec inner = range.narrowed(choice)
   claim range.low <= inner.low and inner.width >= 1
   claim inner.low + inner.width <= range.low + range.width
+  claim if choice.size < choice.total { inner.width < range.width }
 
   mul_monotonic(choice.start + choice.size, choice.total, range.width / choice.total)
 }
@@ -108,4 +112,133 @@ pub spec fn code_for(choices: [Interval], base: Base) -> [u8] {
   claim are_digits(result, base) and result.size + 2 >= range_after(choices, base).shifts
 
   without_last_zero(without_last_zero(range_after(choices, base).fraction(base)))
+}
+
+// Where a code lies in the range that some choices leave, on a scale from 0 up to total.
+pub spec fn point_after(choices: [Interval], code: [u8], base: Base, total: Int) -> Int {
+  require 1 <= total <= 1 << 47
+
+  range = range_after(choices, base)
+  range.offset_of(code, base) / (range.width / total)
+}
+
+// Whoever has read some of a code's choices finds the next, and hasn't run past the code's end.
+pub proof fn next_choice_is_found(
+  taken: [Interval],
+  next: Interval,
+  later: [Interval],
+  base: Base,
+) {
+  spec code = code_for(taken + [next] + later, base)
+  claim next.holds(point_after(taken, code, base, next.total))
+  claim range_after(taken + [next], base).shifts <= code.size + 2
+
+  code_is_in_last_range(taken + [next] + later, base)
+  ranges_nest(taken + [next], later, code, base)
+  last_choice_narrows(taken, next, code, base)
+  narrowing_holds_its_points(range_after(taken, base), next, code, base)
+}
+
+pub proof fn narrowing_holds_its_points(range: Range, choice: Interval, code: [u8], base: Base) {
+  require range.width >= choice.total, range.offset_of(code, base) >= 0
+
+  claim range.narrowed(choice).holds(code, base)
+    == choice.holds(range.offset_of(code, base) / (range.width / choice.total))
+}
+
+pub proof fn last_choice_narrows(taken: [Interval], last: Interval, code: [u8], base: Base) {
+  require are_digits(code, base)
+
+  spec before = range_after(taken, base)
+  spec after = range_after(taken + [last], base)
+  claim after == before.narrowed(last).widened(base) and after.shifts >= before.shifts
+  claim after.holds(code, base) == before.narrowed(last).holds(code, base)
+  claim if after.holds(code, base) { before.holds(code, base) }
+
+  prove (taken + [last])[..taken.size] == taken
+  narrowing_stays_inside(before, last)
+  widening_keeps_fractions(before.narrowed(last), code, base)
+}
+
+proof fn ranges_nest(taken: [Interval], later: [Interval], code: [u8], base: Base) {
+  require are_digits(code, base), range_after(taken + later, base).holds(code, base)
+  decreases later.size
+
+  claim range_after(taken, base).holds(code, base)
+  claim range_after(taken, base).shifts <= range_after(taken + later, base).shifts
+
+  if later.size > 0 {
+    prove taken + [later[0]] + later[1..] == taken + later
+    ranges_nest(taken + [later[0]], later[1..], code, base)
+    last_choice_narrows(taken, later[0], code, base)
+  }
+}
+
+pub proof fn shifting_keeps_fractions(range: Range, code: [u8], base: Base) {
+  require are_digits(code, base), range.shifts >= 0
+
+  claim range.shifted(base).offset_of(code, base)
+    == range.offset_of(code, base) * base + Int(code.get(range.shifts + places(base)) else 0)
+  claim range.shifted(base).holds(code, base) == range.holds(code, base)
+}
+
+proof fn widening_keeps_fractions(range: Range, code: [u8], base: Base) {
+  require are_digits(code, base), range.shifts >= 0
+  decreases unit(base) + 1 - range.width
+
+  claim range.widened(base).holds(code, base) == range.holds(code, base)
+
+  if 1 <= range.width <= unit(base) {
+    shifting_keeps_fractions(range, code, base)
+    widening_keeps_fractions(range.shifted(base), code, base)
+  }
+}
+
+proof fn code_is_in_last_range(choices: [Interval], base: Base) {
+  claim range_after(choices, base).holds(code_for(choices, base), base)
+
+  spec range = range_after(choices, base)
+  fraction_is_in_range(range, base)
+  unfold code_for(choices, base)
+  numerals.same_digits_same_number(
+    range.fraction(base),
+    code_for(choices, base),
+    base,
+    range.shifts + places(base),
+  )
+}
+
+proof fn fraction_is_in_range(range: Range, base: Base) {
+  require range.is_valid(base), range.width > unit(base)
+
+  claim range.holds(range.fraction(base), base)
+
+  spec window = unit(base) * base
+  spec whole = range.low / window
+  spec rest = range.low % window
+  spec limit = Int(base).power(range.shifts)
+  prove range.low == whole * window + rest and 0 <= rest < window
+  prove 0 <= whole < limit
+  if rest + range.width > window {
+    prove whole + 1 < limit
+    numeral_as_fraction(whole + 1, base, range.shifts, places(base))
+  } else if rest == 0 {
+    numeral_as_fraction(whole, base, range.shifts, places(base))
+  } else {
+    spec digit = rest.ceil_div(unit(base))
+    prove rest <= digit * unit(base) < rest + range.width
+    prove 0 <= digit < base
+    prove whole * base + digit < Int(base).power(range.shifts + 1)
+    prove Int(base).power(places(base) - 1) == unit(base) by { unfold unit(base) }
+    numeral_as_fraction(whole * base + digit, base, range.shifts + 1, places(base) - 1)
+  }
+}
+
+proof fn numeral_as_fraction(value: Int, base: Base, count: Int, zeros: Int) {
+  require count >= 0, zeros >= 0, 0 <= value < Int(base).power(count)
+
+  claim number(numeral(value, base, count), base, count + zeros) == value * Int(base).power(zeros)
+
+  numerals.number_of_numeral(value, base, count)
+  numerals.appending_zeros(numeral(value, base, count), base, zeros)
 }

@@ -245,8 +245,10 @@ pub fn Odds.interval(self, symbol: Int) -> Interval {
   claim never panics
   claim terminates
   claim result.start == @start_of(symbol) and result.start + result.size == @start_of(symbol + 1)
-  claim result.total == @total
+  claim result.total == @total and result.size < @total
 
+  proof symbols_fill_the_total(self, 0, symbol)
+  proof symbols_fill_the_total(self, symbol + 1, @symbol_count())
   proof symbols_fill_the_total(self, symbol, symbol + 1)
   Interval { start: @room(0, symbol), size: @room(symbol, symbol + 1), total: @total }
 }
