@@ -2,27 +2,61 @@
 //
 // A piece's cost depends on where it is in the address, and not on the pieces before it. So this is
 // a shortest path through the address's offsets, which one pass from the end finds exactly.
+part proofs/division
+
 import ./builtins
+import ./exact_codec { can_begin, cost_from, divides_from, is_cheapest, pattern_of, piece_cost }
 import ./lexicon { Context }
 import ./model { Model }
+
+// A terabyte. The costs in a longer address might not fit in 64 bits.
+pub const max_address_size = 1 << 40
 
 pub data Piece { symbol: u32, size: u8, cost: u32 } where size >= 1
 
 // An address, with all the pieces that a model has for it.
 pub type Lattice {
-  model: read Model,
+  pub readonly model: read Model,
   pub readonly address: [u8],
   pub readonly contexts: List<Context>,
 }
+  claim @address.size <= max_address_size and @contexts.size == @address.size + 1
+  claim every at in 0..@contexts.size {
+    @contexts[at] == @model.lexicon.context_after(@address[..at])
+  }
 
 pub fn Lattice.new(model: Model, address: [u8]) -> Lattice {
+  require address.size <= max_address_size
+
+  claim never panics
+  claim terminates
+  claim result.address == address and identical(result.model, model)
+
   Lattice { model, address, contexts: model.lexicon.contexts(address) }
+}
+
+// Whether the piece matches the address at this offset, and has its true size and cost.
+pub spec fn Lattice.fits(self, at: Int, piece: Piece) -> Bool {
+  can_begin(@model, @address, at, piece.symbol)
+    and piece.size == pattern_of(@model, piece.symbol).size
+    and piece.cost == piece_cost(@model, @address, at, piece.symbol)
 }
 
 // Every piece that can begin at this offset.
 pub fn Lattice.pieces_at(self, at: Int) -> List<Piece> {
   require 0 <= at < @address.size
 
+  claim never panics except ["deep recursion"]
+  claim terminates
+  claim result.size > 0
+  claim every piece in result { @fits(at, piece) }
+  claim every symbol in 0..@model.lexicon.entries.size {
+    if can_begin(@model, @address, at, symbol) {
+      any piece in result { piece.symbol == symbol }
+    }
+  }
+
+  proof lexicon.sizes_are_in_range(@model.lexicon)
   odds = @model.odds(@contexts[at])
   @model.lexicon.prefixes_of(@address[at..]).map(symbol => Piece {
     symbol,
@@ -40,6 +74,8 @@ pub fn Lattice.end_cost(self) -> Int {
 pub data Routes { costs: List<Int>, first_pieces: List<Piece> }
 
 pub fn Lattice.routes(self) -> Routes {
+  claim never panics except ["deep recursion"]
+  claim terminates
   claim @is_solved_from(0, result.costs, result.first_pieces)
 
   var costs = List.filled(@address.size + 1, 0)
@@ -47,8 +83,15 @@ pub fn Lattice.routes(self) -> Routes {
   for at in reverse 0..@address.size {
     // No piece at a later offset beats the one that's noted there.
     invariant @is_solved_from(at, costs, first_pieces)
+    invariant every i in 0..costs.size { 0 <= costs[i] <= (@address.size - i) * max_byte_cost }
 
-    best = best_first_piece(@pieces_at(at), costs[at..])
+    pieces = @pieces_at(at)
+    prove every piece in pieces { piece.cost <= piece.size * max_byte_cost } by {
+      cost_is_limited(self, at, piece)
+    }
+
+    best = best_first_piece(pieces, costs[at..])
+    prove @is_best_at(at, costs[at + best.size] + best.cost, costs)
     costs[at] = costs[at + best.size] + best.cost
     first_pieces[at] = best
   }
@@ -58,6 +101,12 @@ pub fn Lattice.routes(self) -> Routes {
 
 // `rest` has the cost of what's left after each number of bytes.
 fn best_first_piece(pieces: [Piece], rest: [Int]) -> Piece {
+  proved require pieces.size > 0
+  proved require every piece in pieces {
+    piece.size < rest.size and 0 <= rest[piece.size] < 3 << 61
+  }
+
+  claim never panics
   claim pieces.has(result) and result.size < rest.size
   claim every piece in pieces {
     piece.size < rest.size and rest[result.size] + result.cost <= rest[piece.size] + piece.cost
@@ -76,6 +125,8 @@ fn best_first_piece(pieces: [Piece], rest: [Int]) -> Piece {
 }
 
 pub fn Routes.follow(self) -> List<Piece> {
+  claim never panics
+  claim terminates
   claim result == route_from(0, @first_pieces)
 
   var pieces = List<Piece>(), at = 0
@@ -89,15 +140,16 @@ pub fn Routes.follow(self) -> List<Piece> {
 
 // The end isn't among the pieces, since it costs the same after every division.
 pub fn Lattice.cheapest(self) -> List<Piece> {
-  claim @divides_from(0, result)
-  claim every other: List<Piece> {
-    if @divides_from(0, other) { total_cost(result) <= total_cost(other) }
-  }
+  claim never panics except ["deep recursion"]
+  claim terminates
+  claim is_cheapest(@model, @address, symbols_of(result))
 
   routes = @routes()
   proof route_costs_what_is_noted(self, routes, 0)
-  prove every other: List<Piece> {
-    if @divides_from(0, other) { routes.costs[0] <= total_cost(other) }
+  prove every other: List<u32> {
+    if divides_from(@model, @address, 0, other) {
+      routes.costs[0] <= cost_from(@model, @address, 0, other)
+    }
   } by {
     no_division_costs_less(self, routes, 0, other)
   }
@@ -105,61 +157,4 @@ pub fn Lattice.cheapest(self) -> List<Piece> {
   routes.follow()
 }
 
-// The rest of this file is only for the proofs.
-
-spec fn Lattice.offers(self, at: Int) -> [Piece] {
-  if 0 <= at < @address.size { @pieces_at(at) } else { [] }
-}
-
-// Whether each piece can begin where the one before it ends, and the last ends with the address.
-spec fn Lattice.divides_from(self, at: Int, pieces: [Piece]) -> Bool {
-  first = pieces.first() else return at == @address.size
-  @offers(at).has(first) and @divides_from(at + first.size, pieces[1..])
-}
-
-spec fn total_cost(pieces: [Piece]) -> Int { pieces.sum(piece => piece.cost) }
-
-spec fn route_from(at: Int, first_pieces: [Piece]) -> [Piece] {
-  decreases first_pieces.size - at
-
-  piece = first_pieces.get(at) else return []
-  [piece] + route_from(at + piece.size, first_pieces)
-}
-
-spec fn Lattice.is_solved_from(self, first: Int, costs: [Int], first_pieces: [Piece]) -> Bool {
-  costs.size == @address.size + 1
-    and first_pieces.size == @address.size
-    and costs[@address.size] == 0
-    and every at in max(first, 0)..@address.size {
-      @offers(at).has(first_pieces[at])
-        and at + first_pieces[at].size <= @address.size
-        and costs[at] == first_pieces[at].cost + costs[at + first_pieces[at].size]
-        and every piece in @offers(at) {
-          at + piece.size <= @address.size and costs[at] <= piece.cost + costs[at + piece.size]
-        }
-    }
-}
-
-proof fn route_costs_what_is_noted(lattice: Lattice, routes: Routes, at: Int) {
-  require lattice.is_solved_from(0, routes.costs, routes.first_pieces),
-    0 <= at <= lattice.address.size
-  decreases lattice.address.size - at
-
-  claim lattice.divides_from(at, route_from(at, routes.first_pieces))
-  claim total_cost(route_from(at, routes.first_pieces)) == routes.costs[at]
-
-  if at < lattice.address.size {
-    route_costs_what_is_noted(lattice, routes, at + routes.first_pieces[at].size)
-  }
-}
-
-proof fn no_division_costs_less(lattice: Lattice, routes: Routes, at: Int, pieces: [Piece]) {
-  require lattice.is_solved_from(0, routes.costs, routes.first_pieces),
-    0 <= at <= lattice.address.size
-
-  claim if lattice.divides_from(at, pieces) { routes.costs[at] <= total_cost(pieces) }
-
-  if pieces.first() is some(first) and lattice.offers(at).has(first) {
-    no_division_costs_less(lattice, routes, at + first.size, pieces[1..])
-  }
-}
+pub spec fn symbols_of(pieces: [Piece]) -> [u32] { pieces.map(piece => piece.symbol) }

@@ -1,0 +1,59 @@
+// What a division of an address is, and what it costs. None of this
+// depends on the search or the matcher. This module is only for the proofs.
+//
+// A division is a list of symbols, which leaves out the end.
+import ./coder { Interval }
+import ./lexicon { slots_cost }
+import ./model { Model }
+import ./patterns { Slot }
+
+pub spec fn pattern_of(model: Model, symbol: Int) -> [Slot] {
+  if model.lexicon.entries.get(symbol) is some(entry) { entry.pattern } else { [] }
+}
+
+// Whether this piece can begin at this offset.
+pub spec fn can_begin(model: Model, address: [u8], at: Int, symbol: Int) -> Bool {
+  0 <= at <= address.size and model.lexicon.matches(symbol, address[at..])
+}
+
+// Whether each piece can begin where the one before it ends, and the last ends with the address.
+pub spec fn divides_from(model: Model, address: [u8], at: Int, symbols: [u32]) -> Bool {
+  decreases symbols.size
+
+  claim if result { 0 <= at <= address.size }
+
+  first = symbols.first() else return at == address.size
+  can_begin(model, address, at, first)
+    and divides_from(model, address, at + pattern_of(model, first).size, symbols[1..])
+}
+
+// The choice that names a symbol at an offset.
+pub spec fn symbol_choice(model: Model, address: [u8], at: Int, symbol: Int) -> Interval {
+  require 0 <= at <= address.size, 0 <= symbol < model.lexicon.entries.size
+
+  model.odds(model.lexicon.context_after(address[..at])).interval(symbol)
+}
+
+pub spec fn piece_cost(model: Model, address: [u8], at: Int, symbol: Int) -> Int {
+  require 0 <= at <= address.size, 0 <= symbol < model.lexicon.entries.size
+
+  symbol_choice(model, address, at, symbol).cost() + slots_cost(pattern_of(model, symbol))
+}
+
+pub spec fn cost_from(model: Model, address: [u8], at: Int, symbols: [u32]) -> Int {
+  require divides_from(model, address, at, symbols)
+  decreases symbols.size
+
+  first = symbols.first() else return 0
+  piece_cost(model, address, at, first)
+    + cost_from(model, address, at + pattern_of(model, first).size, symbols[1..])
+}
+
+// Whether these pieces divide the address, and no others do for less.
+pub spec fn is_cheapest(model: Model, address: [u8], symbols: [u32]) -> Bool {
+  divides_from(model, address, 0, symbols) and every other: List<u32> {
+    if divides_from(model, address, 0, other) {
+      cost_from(model, address, 0, symbols) <= cost_from(model, address, 0, other)
+    }
+  }
+}
