@@ -2,19 +2,32 @@
 //
 // A code is a series of arithmetic-coded choices. Each piece has one for its symbol, and then one
 // for each of its open slots. The last piece is the end.
-import ./alphabet { Alphabet, ForeignCharacter }
+import ./alphabet { Alphabet, Base, ForeignCharacter }
 import ./builtins { end_symbol }
 import ./coder { Decoder, Encoder, Interval, Unreadable }
-import ./division { Lattice }
+import ./division { Lattice, Piece, symbols_of }
+import ./exact_codec {
+  choices_from, continues, divides_from, is_cheapest, is_code_of, slot_choices,
+}
+import ./exact_coder { code_for }
 import ./lexicon
 import ./model { Model, Odds }
 import ./patterns { Slot }
 
 pub fn pack(model: Model, letters: Alphabet, address: [u8]) -> List<u8> {
+  require address.size <= division.max_address_size
+
+  claim terminates
   claim every c in result { letters.characters.has(c) }
   claim unpack(model, letters, result) == address
+  claim any symbols: List<u32> {
+    is_cheapest(model, address, symbols) and is_code_of(model, letters, address, symbols, result)
+  }
 
-  code = letters.spell(encode(model, letters, address))
+  lattice = Lattice(model, address)
+  pieces = lattice.cheapest()
+  code = letters.spell(encode(lattice, pieces, letters.base()))
+  prove is_code_of(model, letters, address, symbols_of(pieces), code)
 
   // A code that's been printed can't be taken back, so each one is read before it's given out.
   read_back = unpack(model, letters, code) catch _ { panic("a new code can be read") }
@@ -22,24 +35,54 @@ pub fn pack(model: Model, letters: Alphabet, address: [u8]) -> List<u8> {
   code
 }
 
-fn encode(model: Model, letters: Alphabet, address: [u8]) -> List<u8> {
-  lattice = Lattice(model, address)
-  var encoder = Encoder(letters.base()), at = 0
-  for piece in lattice.cheapest() {
-    encoder.put(model.odds(lattice.contexts[at]).interval(piece.symbol))
-    for slot in model.lexicon.entries[piece.symbol].pattern {
-      if slot is :one_of(class) {
-        members = class.members()
-        start = members.find(address[at]) else panic("the piece matches the address")
-        encoder.put(Interval { start, size: 1, total: members.size })
-      }
+fn encode(lattice: Lattice, pieces: [Piece], base: Base) -> List<u8> {
+  spec symbols = symbols_of(pieces)
+  spec all_choices = choices_from(lattice.model, lattice.address, 0, [], symbols)
+  proved require divides_from(lattice.model, lattice.address, 0, symbols)
 
+  claim never panics
+  claim terminates
+  claim result == code_for(all_choices, base)
+
+  (model, address) = (lattice.model, lattice.address)
+  var encoder = Encoder(base), at = 0
+  for done, piece in pieces {
+    invariant encoder.base == base and continues(model, address, at, [], symbols[done..])
+    invariant encoder.choices + choices_from(model, address, at, [], symbols[done..]) == all_choices
+
+    prove symbols[done..][0] == piece.symbol and symbols[done..][1..] == symbols[done + 1..]
+    encoder.put(model.odds(lattice.contexts[at]).interval(piece.symbol))
+    pattern = model.lexicon.entries[piece.symbol].pattern
+    for i, slot in pattern {
+      invariant encoder.base == base
+        and continues(model, address, at, pattern[i..], symbols[done + 1..])
+      invariant encoder.choices
+          + choices_from(model, address, at, pattern[i..], symbols[done + 1..])
+        == all_choices
+
+      prove pattern[i..][0] == slot and pattern[i..][1..] == pattern[i + 1..]
+      put_slot(edit encoder, slot, address[at])
       at += 1
     }
   }
 
   encoder.put(model.odds(lattice.contexts[at]).interval(end_symbol))
   encoder.finish()
+}
+
+fn put_slot(edit encoder: Encoder, slot: Slot, c: u8) {
+  proved require slot.can_hold(c)
+
+  claim never panics
+  claim terminates
+  claim encoder.base == old encoder.base
+    and encoder.choices == old encoder.choices + slot_choices(slot, c)
+
+  if slot is :one_of(class) {
+    members = class.members()
+    start = members.find(c) else panic("the piece matches the address")
+    encoder.put(Interval { start, size: 1, total: members.size })
+  }
 }
 
 // This reads any division, and not just the cheapest, so printed codes don't depend on the search.
