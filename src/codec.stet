@@ -2,21 +2,26 @@
 //
 // A code is a series of arithmetic-coded choices. Each piece has one for its symbol, and then one
 // for each of its open slots. The last piece is the end.
+part proofs/codec
+
 import ./alphabet { Alphabet, Base, ForeignCharacter }
 import ./builtins { end_symbol }
 import ./coder { Decoder, Encoder, Interval, Unreadable }
 import ./division { Lattice, Piece, symbols_of }
 import ./exact_codec {
-  choices_from, continues, divides_from, is_cheapest, is_code_of, slot_choices,
+  choices_from, continues, divides_from, is_cheapest, is_code_of, pattern_of, symbol_choice,
+  slot_choices,
 }
 import ./exact_coder { code_for }
 import ./lexicon
 import ./model { Model, Odds }
+import ./numerals { are_digits }
 import ./patterns { Slot }
 
 pub fn pack(model: Model, letters: Alphabet, address: [u8]) -> List<u8> {
   require address.size <= division.max_address_size
 
+  claim never panics except ["deep recursion"]
   claim terminates
   claim every c in result { letters.characters.has(c) }
   claim unpack(model, letters, result) == address
@@ -28,10 +33,6 @@ pub fn pack(model: Model, letters: Alphabet, address: [u8]) -> List<u8> {
   pieces = lattice.cheapest()
   code = letters.spell(encode(lattice, pieces, letters.base()))
   prove is_code_of(model, letters, address, symbols_of(pieces), code)
-
-  // A code that's been printed can't be taken back, so each one is read before it's given out.
-  read_back = unpack(model, letters, code) catch _ { panic("a new code can be read") }
-  if read_back != address { panic("a new code reads as its address") }
   code
 }
 
@@ -90,22 +91,58 @@ pub fn unpack(model: Model, letters: Alphabet, code: [u8]) -> List<u8>
     fails ForeignCharacter | Unreadable {
   claim never panics
   claim terminates
+  claim every original: List<u8>, symbols: List<u32> {
+    if is_code_of(model, letters, original, symbols, code) { succeeds and result == original }
+  }
 
   digits = letters.digits_of(code)
-  var decoder = Decoder(digits, letters.base())
-  var address = List<u8>(), context = lexicon.start
+  prove every original: List<u8>, symbols: List<u32> {
+    if is_code_of(model, letters, original, symbols, code) {
+      are_digits_of(model, letters.base(), original, symbols, digits)
+    }
+  }
+
+  decode(model, digits, letters.base())
+}
+
+fn decode(model: Model, digits: [u8], base: Base) -> List<u8> fails Unreadable {
+  proved require are_digits(digits, base)
+
+  claim never panics
+  claim terminates
+  claim every original: List<u8>, symbols: List<u32> {
+    if are_digits_of(model, base, original, symbols, digits) { succeeds and result == original }
+  }
+
+  var decoder = Decoder(digits, base), address = List<u8>(), context = lexicon.start
+  spec var done = 0
+  proof starts_on_course(model, decoder)
   loop {
-    invariant model.lexicon.knows(context) and decoder.choices_left() >= 0
+    invariant decoder.code == digits and decoder.echo.base == base and decoder.choices_left() >= 0
+    invariant context == model.lexicon.context_after(address)
+    invariant retraces(model, decoder, address, [], done)
     decreases decoder.choices_left()
 
+    spec before = decoder
+    proof symbol_is_there(model, decoder, address, done)
     symbol = read_symbol(edit decoder, model.odds(context))
+    proof symbol_is_retraced(model, before, decoder, address, done, symbol)
     if symbol == end_symbol { break }
 
-    spec left = decoder.choices_left()
-    for slot in model.lexicon.entries[symbol].pattern {
-      invariant model.lexicon.knows(context) and 0 <= decoder.choices_left() <= left
+    spec done += 1
+    for i, slot in model.lexicon.entries[symbol].pattern {
+      spec slots = pattern_of(model, symbol)[i..]
 
-      address.push(read_slot(edit decoder, slot))
+      invariant decoder.code == digits and decoder.echo.base == base
+      invariant 0 <= decoder.choices_left() < before.choices_left()
+      invariant context == model.lexicon.context_after(address)
+      invariant retraces(model, decoder, address, slots, done)
+
+      spec earlier = decoder
+      proof slot_is_there(model, decoder, address, slots, done)
+      c = read_slot(edit decoder, slot)
+      proof slot_is_retraced(model, earlier, decoder, address, slots, done, c)
+      address.push(c)
       context = model.lexicon.advance(context, address)
     }
   }
@@ -119,6 +156,10 @@ fn read_symbol(edit decoder: Decoder, odds: Odds) -> Int fails Unreadable {
   claim terminates
   claim if succeeds { 0 <= result < odds.symbol_count() }
   claim if succeeds { 0 <= decoder.choices_left() < old decoder.choices_left() }
+  claim if succeeds { has_read_symbol(old decoder, decoder, odds, result) }
+  claim if fails {
+    every symbol in 0..odds.symbol_count() { not (old decoder).is_next(odds.interval(symbol)) }
+  }
 
   symbol = odds.symbol_at(decoder.point(odds.total))
   decoder.accept(odds.interval(symbol))
@@ -131,6 +172,10 @@ fn read_slot(edit decoder: Decoder, slot: Slot) -> u8 fails Unreadable {
   claim never panics
   claim terminates
   claim if succeeds { 0 <= decoder.choices_left() <= old decoder.choices_left() }
+  claim if succeeds { has_read_slot(old decoder, decoder, slot, result) }
+  claim if fails {
+    every c: u8 { not is_next_in_slot(old decoder, slot, c) }
+  }
 
   match slot {
     :exactly(c) => c

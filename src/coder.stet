@@ -204,6 +204,12 @@ pub spec fn Decoder.choices_left(self) -> Int {
   (@code.size + max_dropped_zeros - @echo.digits.size) * max_window + @echo.width
 }
 
+// Whether the code lies in this choice's interval, and is long enough to hold it.
+pub spec fn Decoder.is_next(self, choice: Interval) -> Bool {
+  choice.holds(point_after(@echo.choices, @code, @echo.base, choice.total))
+    and range_after(@echo.choices + [choice], @echo.base).shifts <= @code.size + max_dropped_zeros
+}
+
 pub fn Decoder.new(code: [u8], base: Base) -> Decoder {
   proved require are_digits(code, base)
 
@@ -253,7 +259,7 @@ pub fn Decoder.accept(edit self, choice: Interval) fails Unreadable {
   claim terminates
   claim @code == old @code and @echo.base == old @echo.base
   claim @echo.choices == old @echo.choices + [choice]
-  claim succeeds == (range_after(@echo.choices, @echo.base).shifts <= @code.size + 2)
+  claim succeeds == (old self).is_next(choice)
   claim if succeeds { 0 <= @choices_left() <= old @choices_left() }
   claim if choice.size < choice.total { @choices_left() < old @choices_left() }
 
