@@ -6,6 +6,7 @@ part proofs/codec
 
 import ./alphabet { Alphabet, Base, ForeignCharacter }
 import ./builtins { end_symbol }
+import ./code_length { wastes_nothing }
 import ./coder { Decoder, Encoder, Interval, Unreadable }
 import ./division { Lattice, Piece, symbols_of }
 import ./exact_codec {
@@ -26,13 +27,16 @@ pub fn pack(model: Model, letters: Alphabet, address: [u8]) -> List<u8> {
   claim every c in result { letters.characters.has(c) }
   claim unpack(model, letters, result) == address
   claim any symbols: List<u32> {
-    is_cheapest(model, address, symbols) and is_code_of(model, letters, address, symbols, result)
+    is_cheapest(model, address, symbols)
+      and is_code_of(model, letters, address, symbols, result)
+      and wastes_nothing(model, letters, address, symbols, result)
   }
 
   lattice = Lattice(model, address)
   pieces = lattice.cheapest()
   code = letters.spell(encode(lattice, pieces, letters.base()))
   prove is_code_of(model, letters, address, symbols_of(pieces), code)
+  proof code_length.no_character_is_wasted(model, letters, address, symbols_of(pieces), code)
   code
 }
 
