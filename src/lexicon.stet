@@ -47,6 +47,8 @@ spec fn lists_pieces(entries: [Entry], words: [Word]) -> Bool {
 pub fn Lexicon.new(take words: List<Word>) -> Lexicon {
   require words.size <= max_words
 
+  claim never panics
+  claim terminates
   claim result.words == words
 
   proof builtins.suit_any_address()
@@ -67,6 +69,7 @@ pub fn Lexicon.new(take words: List<Word>) -> Lexicon {
   }
 
   for edit cues in cues_ending_in { cues.sort_by(index => -words[index].size) }
+  prove every entry in entries { entry.pattern.size <= 64 }
   matcher = Matcher(entries.map(entry => entry.pattern))
   slot_costs = entries.map(entry => u32(slot_cost(entry.pattern)))
   Lexicon { words, entries, slot_costs, matcher, cues_ending_in }
@@ -84,6 +87,9 @@ pub spec fn slots_cost(pattern: [Slot]) -> Int {
 }
 
 fn slot_cost(pattern: Pattern) -> Int {
+  require pattern.size <= max_word_size
+
+  claim never panics
   claim result == slots_cost(pattern)
 
   pattern.sum(slot => if slot is :one_of(class) { cost.of_one_in(class.members().size) } else { 0 })

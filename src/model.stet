@@ -26,8 +26,9 @@ pub data Learned {
 // Whether the rows name only contexts and symbols that there are.
 pub fn Learned.is_sound(self) -> Bool {
   @words.size <= lexicon.max_words and Tier.all.all(tier => {
-    @rows[Int(tier)].all(row => {
-      row.key < tier.key_count(@words.size) and row.suits(lexicon.first_word_symbol + @words.size)
+    key_count = tier.key_count(@words.size)
+    @rows[Int(tier)].size <= key_count and @rows[Int(tier)].all(row => {
+      row.key < key_count and row.suits(lexicon.first_word_symbol + @words.size)
     })
   })
 }
@@ -47,8 +48,9 @@ type Shares { fallback: Int, favorites: List<Share> = [] }
 type Share { symbol: Size, share: Int }
 
 fn Row.shares(self, total: Int) -> Shares {
-  require 64 <= total <= starts_total
+  require 64 <= total <= starts_total, @favorites.size <= 1 << 20
 
+  claim never panics
   claim result.fallback >= 1
   claim result.fallback + result.favorites.sum(favorite => favorite.share) == total
   claim result.favorites.size == @favorites.size
@@ -64,6 +66,8 @@ fn Row.shares(self, total: Int) -> Shares {
   })
 
   proof rounding_down(@favorites, favorites, available, all_weights, @favorites.size)
+  prove favorites.sum(favorite => favorite.share) <= available
+  prove every favorite in favorites { 0 <= favorite.share <= available }
   Shares { fallback: total - favorites.sum(favorite => favorite.share), favorites }
 }
 
@@ -79,6 +83,7 @@ fn starts_of(sizes: [Int]) -> Starts {
   proved require sizes.size >= 2 and sizes.sum() <= starts_total
   proved require every size in sizes { size >= 1 }
 
+  claim never panics
   claim has_room_for_all(result, sizes.size)
 
   var starts: Starts = [0]
@@ -98,12 +103,17 @@ fn starts_of(sizes: [Int]) -> Starts {
 
 fn Row.over(self, below: Starts) -> Starts {
   proved require has_room_for_all(below, below.size - 1) and below.size <= 1 << 20
+  proved require @suits(below.size - 1)
 
+  claim never panics
   claim has_room_for_all(result, below.size - 1)
 
   symbol_count = below.size - 1
   shares = @shares(starts_total - symbol_count)
   var sizes = List.filled_by(symbol_count, symbol => {
+    prove 0 <= symbol < symbol_count and symbol_count == below.size - 1
+    prove below[symbol] < below[symbol + 1] <= below[symbol_count] <= starts_total
+    prove 1 <= shares.fallback <= starts_total
     1 + shares.fallback * Int(below[symbol + 1] - below[symbol]) / Int(below[symbol_count])
   })
 
@@ -133,6 +143,9 @@ pub type Model {
 
 pub fn Model.new(learned: Learned) -> Model {
   require learned.is_sound()
+
+  claim never panics
+  claim terminates
 
   pieces = Lexicon(copy learned.words)
   proof lexicon.sizes_are_in_range(pieces)

@@ -73,6 +73,14 @@ pub fn shared_prefix_size(a: [u8], b: [u8]) -> Size {
 }
 
 pub fn read(file: [u8]) -> Learned fails BadModel {
+  claim never panics
+  claim terminates
+  claim if succeeds { result.is_sound() }
+  claim if succeeds {
+    min_size <= file.size <= max_size
+      and file.le32(file.size - 4) == crc.crc32(0, file[..file.size - 4])
+  }
+
   if not file.starts_with(magic) or file.size > max_size { fail :not_a_model }
   if file.size < min_size { fail :damaged }
   body = file[..file.size - 4]
@@ -81,12 +89,26 @@ pub fn read(file: [u8]) -> Learned fails BadModel {
 }
 
 fn read_body(body: [u8]) -> Learned {
+  require body.size <= max_size
+
+  claim never panics
+  claim terminates
+  claim if succeeds { result.is_sound() }
+
   var input = cursor.new(body)
   var learned = Learned { words: read_words(edit input) }
   symbol_count = lexicon.first_word_symbol + learned.words.size
-  for tier in Tier.all {
+  for done, tier in Tier.all {
+    invariant learned.is_sound() and symbol_count == lexicon.first_word_symbol + learned.words.size
+    invariant every later in done..3 { learned.rows[later].size == 0 }
+
     var next_key: Size = 0
     for _ in 0..input.varint_size() {
+      invariant learned.is_sound()
+        and symbol_count == lexicon.first_word_symbol + learned.words.size
+      invariant learned.rows[Int(tier)].size <= next_key
+      invariant every later in Int(tier) + 1..3 { learned.rows[later].size == 0 }
+
       key = read_skipping(edit input, edit next_key, tier.key_count(learned.words.size))
       learned.rows[Int(tier)].push(read_row(edit input, key, symbol_count))
     }
@@ -97,8 +119,14 @@ fn read_body(body: [u8]) -> Learned {
 }
 
 fn read_words(edit input: Cursor) -> List<Word> {
+  claim never panics
+  claim terminates
+  claim if succeeds { result.size <= old input.remaining() }
+
   var words = List<Word>(), previous = List<u8>()
   for _ in 0..input.varint_size() {
+    invariant words.size + input.remaining() <= old input.remaining()
+
     shared = previous.slice(0, input.varint_size()) else fail BadModel.damaged
     word = Word.of(concat([shared, input.length_prefixed()])) else fail BadModel.damaged
     if word[..] <= previous[..] { fail BadModel.damaged }
@@ -109,9 +137,15 @@ fn read_words(edit input: Cursor) -> List<Word> {
   words
 }
 
-fn read_row(edit input: Cursor, key: Size, symbol_count: Int) -> Row {
+fn read_row(edit input: Cursor, key: Size, symbol_count: Size) -> Row {
+  claim never panics
+  claim terminates
+  claim if succeeds { result.key == key and result.suits(symbol_count) }
+
   var row = Row { key, fallback: input.u8(), favorites: [] }, next_symbol: Size = 0
   for _ in 0..input.varint_size() {
+    invariant row.key == key and row.suits(symbol_count) and row.favorites.size <= next_symbol
+
     symbol = read_skipping(edit input, edit next_symbol, symbol_count)
     row.favorites.push(Favorite { symbol, level: input.u8() })
   }
@@ -120,7 +154,7 @@ fn read_row(edit input: Cursor, key: Size, symbol_count: Int) -> Row {
 }
 
 // Reads the next of an ascending series of numbers, which all have to be below the limit.
-fn read_skipping(edit input: Cursor, edit next: Size, limit: Int) -> Size {
+fn read_skipping(edit input: Cursor, edit next: Size, limit: Size) -> Size {
   number = next + input.varint_size()
   if number >= limit { fail BadModel.damaged }
   next = number + 1

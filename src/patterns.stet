@@ -106,6 +106,11 @@ type Branch { slot: Slot, node: u32 }
 
 // An empty pattern is never found.
 pub fn Matcher.new(patterns: [Pattern]) -> Matcher {
+  // So that a u32 can number the nodes.
+  require patterns.size <= 1 << 24, every pattern in patterns { pattern.size < 256 }
+
+  claim never panics
+  claim terminates
   claim result.patterns == patterns
 
   var nodes: List<Node> = [Node {}]
@@ -113,13 +118,14 @@ pub fn Matcher.new(patterns: [Pattern]) -> Matcher {
   spec var trails: List<List<u32>> = []
   for index, pattern in patterns {
     invariant has_only(nodes, paths, patterns) and has_all(nodes, trails, patterns[..index])
+    invariant nodes.size <= 1 + 255 * index
 
     var at: u32 = 0
     spec var trail: List<u32> = [0]
     for depth, slot in pattern {
       invariant has_only(nodes, paths, patterns) and has_all(nodes, trails, patterns[..index])
       invariant is_trail(nodes, trail, pattern[..depth]) and trail[depth] == at
-      invariant paths[at] == pattern[..depth]
+      invariant paths[at] == pattern[..depth] and nodes.size <= 1 + 255 * index + depth
 
       spec before = nodes
       child = child_of(edit nodes, at, slot)
@@ -149,8 +155,9 @@ pub fn Matcher.new(patterns: [Pattern]) -> Matcher {
 
 // Adds the child if there's none.
 fn child_of(edit nodes: List<Node>, parent: u32, slot: Slot) -> u32 {
-  require parent < nodes.size
+  require parent < nodes.size < 1 << 32
 
+  claim never panics
   claim has_grown(old nodes, nodes) and nodes[parent].branches.has(Branch { slot, node: result })
   claim nodes == old nodes
     or result == old nodes.size
