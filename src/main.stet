@@ -128,6 +128,12 @@ fn explain(address: cli.AnyText, coding: Coding) {
 }
 
 fn run(command: Command) {
+  // Only train writes a file, which is a new one, and no larger than was asked.
+  claim never uses files except [files.read, io.save_new]
+  claim before io.save_new(_, file, _) {
+    command is :train(_, options) and file.size <= options.max_bytes
+  }
+
   match command {
     :train(samples, options) => train(samples.path(), options.out.path(), options.max_bytes)
     :pack(addresses, coding) => pack(addresses, coding)

@@ -88,6 +88,16 @@ test "operands and CR LF lines give the same codes as plain lines" with scenario
   })
 }
 
+test "a byte-order mark is dropped only at the start of standard input" with scenarios {
+  mark = "\u{feff}"
+  with_model(() => {
+    packed = run_command("pack --model m", input: "{mark}a\n{mark}b\n")
+    expect packed == run_command("pack --model m a {mark}b")
+    expect run_command("unpack --model m", input: packed.stdout)
+      == CommandResult { stdout: "a\n{mark}b\n" }
+  })
+}
+
 test "explain ends with the code that pack prints" with scenarios {
   with_model(() => {
     code = run_command("pack --model m a.example").stdout
@@ -104,6 +114,8 @@ test "unpack stops at a code that it can't read" with scenarios {
       stdout: "a.example\n",
     }
 
+    expect run_command("unpack --model m --alphabet typed Ab")
+      == failure(1, "character 2 of code 1 isn't in the alphabet")
     expect run_command("unpack --model m {code.trim()}0")
       == failure(1, "code 1 is mistyped, or was made with another model or alphabet")
   })
@@ -127,9 +139,18 @@ test "train keeps to its size, and needs samples" with scenarios {
       == CommandResult { stderr: "the model has 0 words in 12 bytes\n" }
     expect read_file_bytes("m")?.size == 12
     expect run_command("train samples --out n --max-bytes 11").exit_code == 2
+    expect run_command("train samples --out n --max-bytes 65537").exit_code == 2
     expect run_command("train - --out n", input: "\n")
       == failure(2, "there are no sample addresses")
     expect read_file_bytes("n") is none
+  })
+}
+
+test "train skips empty lines, and ignores how lines end" with scenarios {
+  with_model(() => {
+    lines = samples.lines().filter(line => not line.is_empty())
+    expect run_command("train - --out n", input: lines.join("\r\n")).exit_code == 0
+    expect read_file_bytes("n") == read_file_bytes("m")
   })
 }
 
