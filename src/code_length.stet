@@ -74,14 +74,10 @@ proof fn no_digit_is_wasted(choices: [Interval], base: Base) {
   spec window = unit(base) * base
   spec scale = Int(base).power(range.shifts)
   range_keeps_probability(choices, base)
-  prove size <= range.fraction(base).size by { unfold code_for(choices, base) }
-  mul_monotonic(range.width, window, odds.denominator)
   if size <= range.shifts {
     power_grows_with_exponent(base, size - 1, range.shifts)
     prove scale * odds.numerator <= odds.denominator
-    mul_monotonic(Int(base).power(size - 1) + 1, scale, odds.numerator)
   } else {
-    prove size == range.shifts + 1 and range.width < window
     mul_monotonic(range.width + 1, window, odds.denominator)
     prove scale * odds.numerator < odds.denominator
   }
@@ -112,7 +108,6 @@ proof fn range_keeps_probability(choices: [Interval], base: Base) {
       last.total * precision,
       range.narrowed(last).width,
     )
-    prove is_as_wide(range.narrowed(last), base, probability(choices))
     widening_keeps_share(range.narrowed(last), base, probability(choices))
   }
 }
@@ -123,19 +118,12 @@ proof fn rounding_takes_little(width: Int, choice: Interval) {
   spec step = width / choice.total
   claim width * (choice.size * (precision - choice.total))
     <= (choice.total * precision) * (step * choice.size)
-
-  mul_monotonic(precision, width, choice.total)
-  prove width * (precision - choice.total) <= choice.total * precision * step
-  mul_monotonic(width * (precision - choice.total), choice.total * precision * step, choice.size)
 }
 
 proof fn products_keep_order(a: Int, b: Int, width: Int, c: Int, d: Int, narrowed: Int) {
   require a <= b * width, width * c <= d * narrowed, b >= 0, c >= 0
 
   claim a * c <= b * d * narrowed
-
-  mul_monotonic(a, b * width, c)
-  mul_monotonic(width * c, d * narrowed, b)
 }
 
 proof fn widening_keeps_share(range: Range, base: Base, share: Fraction) {

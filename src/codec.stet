@@ -22,10 +22,13 @@ import ./patterns { Slot }
 pub fn pack(model: Model, letters: Alphabet, address: [u8]) -> List<u8> {
   require address.size <= division.max_address_size
 
+  // Any address works. The matcher recurses, but only once for each byte of a piece.
   claim never panics except ["deep recursion"]
   claim terminates
   claim every c in result { letters.characters.has(c) }
   claim unpack(model, letters, result) == address
+
+  // It's the code of the cheapest division, and no longer than that division's cost calls for.
   claim any symbols: List<u32> {
     is_cheapest(model, address, symbols)
       and is_code_of(model, letters, address, symbols, result)
@@ -35,7 +38,6 @@ pub fn pack(model: Model, letters: Alphabet, address: [u8]) -> List<u8> {
   lattice = Lattice(model, address)
   pieces = lattice.cheapest()
   code = letters.spell(encode(lattice, pieces, letters.base()))
-  prove is_code_of(model, letters, address, symbols_of(pieces), code)
   proof code_length.no_character_is_wasted(model, letters, address, symbols_of(pieces), code)
   code
 }
@@ -100,12 +102,6 @@ pub fn unpack(model: Model, letters: Alphabet, code: [u8]) -> List<u8>
   }
 
   digits = letters.digits_of(code)
-  prove every original: List<u8>, symbols: List<u32> {
-    if is_code_of(model, letters, original, symbols, code) {
-      are_digits_of(model, letters.base(), original, symbols, digits)
-    }
-  }
-
   decode(model, digits, letters.base())
 }
 
@@ -119,12 +115,11 @@ fn decode(model: Model, digits: [u8], base: Base) -> List<u8> fails Unreadable {
   }
 
   var decoder = Decoder(digits, base), address = List<u8>(), context = lexicon.start
-  spec var done = 0
-  proof starts_on_course(model, decoder)
+  spec var done = 0  // The pieces that have been begun.
   loop {
-    invariant decoder.code == digits and decoder.echo.base == base and decoder.choices_left() >= 0
-    invariant context == model.lexicon.context_after(address)
+    // If the code was packed, this much of its address has come back, and it still holds the rest.
     invariant retraces(model, decoder, address, [], done)
+    invariant context == model.lexicon.context_after(address)
     decreases decoder.choices_left()
 
     spec before = decoder
@@ -137,8 +132,6 @@ fn decode(model: Model, digits: [u8], base: Base) -> List<u8> fails Unreadable {
     for i, slot in model.lexicon.entries[symbol].pattern {
       spec slots = pattern_of(model, symbol)[i..]
 
-      invariant decoder.code == digits and decoder.echo.base == base
-      invariant 0 <= decoder.choices_left() < before.choices_left()
       invariant context == model.lexicon.context_after(address)
       invariant retraces(model, decoder, address, slots, done)
 

@@ -92,7 +92,6 @@ pub fn Encoder.put(edit self, choice: Interval) {
     carry(edit @digits, @base)
   }
 
-  prove range_of(@digits, @base, @low, @width) == narrowed
   while @width <= @digit_unit {
     invariant 0 <= @low < @window and @width >= 1 and are_digits(@digits, @base)
     invariant range_of(@digits, @base, @low, @width).widened(@base) == narrowed.widened(@base)
@@ -131,8 +130,6 @@ fn carry(edit digits: List<u8>, base: Base) {
   proof numerals.largest_number(before, base, before.size)
   var at = digits.size - 1
   while digits[at] == base - 1 {
-    invariant 0 <= at < digits.size and digits.size == before.size
-    invariant every i in 0..at + 1 { digits[i] == before[i] }
     invariant every i in at + 1..digits.size { before[i] == base - 1 and digits[i] == 0 }
 
     digits[at] = 0
@@ -171,7 +168,6 @@ pub fn Encoder.finish(take self) -> List<u8> {
   proof numerals.numeral_of_number(digits, base, digits.size)
   prove range.fraction(base)
     == numerals.numeral(number(digits, base, digits.size), base, digits.size)
-  prove digits == range.fraction(base)
   spec whole = digits
   for dropped in 0..max_dropped_zeros {
     invariant digits == match dropped {
@@ -280,7 +276,6 @@ pub fn Decoder.accept(edit self, choice: Interval) fails Unreadable {
 
     prove range.width <= unit(base) and range.widened(base) == range.shifted(base).widened(base)
     proof exact_coder.shifting_keeps_fractions(range, @code, base)
-    proof mul_monotonic(@offset, unit(base), base)
     @offset = @offset * @echo.base + digit_at(@code, @digits_read)
     @digits_read += 1
     spec range = range.shifted(base)

@@ -27,7 +27,6 @@ fn fraction_of(mantissa: Int) -> Int {
   claim never panics
   claim 0 <= result <= per_bit
 
-  proof fractions_rise()
   index = (mantissa >> 16) & 255
   (below, above) = (Int(fractions[index]), Int(fractions[index + 1]))
   fraction = below + (((above - below) * (mantissa & 0xffff)) >> 16)
@@ -46,7 +45,7 @@ pub proof fn more_cost_no_less(fewer: Int, more: Int) {
   spec high = u64(more).bit_width() - 1
   prove low <= high
   if low == high {
-    prove (fewer << (40 - low)) <= (more << (40 - low)) by { cases low }
+    prove (fewer << (40 - low)) <= (more << (40 - low))
     fraction_rises((fewer << (40 - low)) >> 16, (more << (40 - low)) >> 16)
   }
 }
@@ -66,12 +65,5 @@ proof fn fraction_rises(low: Int, high: Int) {
   spec i = (low >> 16) & 255
   spec j = (high >> 16) & 255
   spec rise = Int(fractions[i + 1]) - Int(fractions[i])
-  prove i <= j
-  if i == j {
-    mul_monotonic(low & 0xffff, high & 0xffff, rise)
-  } else {
-    mul_monotonic(low & 0xffff, 1 << 16, rise)
-    mul_nonnegative(Int(fractions[j + 1]) - Int(fractions[j]), high & 0xffff)
-    prove fractions[i + 1] <= fractions[j]
-  }
+  if i == j { mul_monotonic(low & 0xffff, high & 0xffff, rise) }
 }

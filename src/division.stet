@@ -86,10 +86,6 @@ pub fn Lattice.routes(self) -> Routes {
     invariant every i in 0..costs.size { 0 <= costs[i] <= (@address.size - i) * max_byte_cost }
 
     pieces = @pieces_at(at)
-    prove every piece in pieces { piece.cost <= piece.size * max_byte_cost } by {
-      cost_is_limited(self, at, piece)
-    }
-
     best = best_first_piece(pieces, costs[at..])
     prove @is_best_at(at, costs[at + best.size] + best.cost, costs)
     costs[at] = costs[at + best.size] + best.cost

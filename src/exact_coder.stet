@@ -84,8 +84,6 @@ pub proof fn narrowing_stays_inside(range: Range, choice: Interval) {
   claim range.low <= inner.low and inner.width >= 1
   claim inner.low + inner.width <= range.low + range.width
   claim if choice.size < choice.total { inner.width < range.width }
-
-  mul_monotonic(choice.start + choice.size, choice.total, range.width / choice.total)
 }
 
 // A fraction in the range, with a digit for each shift, and one more if that's needed.
@@ -155,7 +153,6 @@ pub proof fn last_choice_narrows(taken: [Interval], last: Interval, code: [u8], 
   claim after.holds(code, base) == before.narrowed(last).holds(code, base)
   claim if after.holds(code, base) { before.holds(code, base) }
 
-  prove (taken + [last])[..taken.size] == taken
   narrowing_stays_inside(before, last)
   widening_keeps_fractions(before.narrowed(last), code, base)
 }
@@ -168,7 +165,6 @@ proof fn ranges_nest(taken: [Interval], later: [Interval], code: [u8], base: Bas
   claim range_after(taken, base).shifts <= range_after(taken + later, base).shifts
 
   if later.size > 0 {
-    prove taken + [later[0]] + later[1..] == taken + later
     ranges_nest(taken + [later[0]], later[1..], code, base)
     last_choice_narrows(taken, later[0], code, base)
   }
@@ -199,7 +195,6 @@ proof fn code_is_in_last_range(choices: [Interval], base: Base) {
 
   spec range = range_after(choices, base)
   fraction_is_in_range(range, base)
-  unfold code_for(choices, base)
   numerals.same_digits_same_number(
     range.fraction(base),
     code_for(choices, base),
@@ -216,20 +211,12 @@ proof fn fraction_is_in_range(range: Range, base: Base) {
   spec window = unit(base) * base
   spec whole = range.low / window
   spec rest = range.low % window
-  spec limit = Int(base).power(range.shifts)
-  prove range.low == whole * window + rest and 0 <= rest < window
-  prove 0 <= whole < limit
   if rest + range.width > window {
-    prove whole + 1 < limit
     numeral_as_fraction(whole + 1, base, range.shifts, places(base))
   } else if rest == 0 {
     numeral_as_fraction(whole, base, range.shifts, places(base))
   } else {
     spec digit = rest.ceil_div(unit(base))
-    prove rest <= digit * unit(base) < rest + range.width
-    prove 0 <= digit < base
-    prove whole * base + digit < Int(base).power(range.shifts + 1)
-    prove Int(base).power(places(base) - 1) == unit(base) by { unfold unit(base) }
     numeral_as_fraction(whole * base + digit, base, range.shifts + 1, places(base) - 1)
   }
 }

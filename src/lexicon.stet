@@ -120,7 +120,6 @@ pub fn Lexicon.prefixes_of(self, text: [u8]) -> List<u32> {
 
   claim if text.size > 0 { result.size > 0 }
 
-  proof sizes_are_in_range(self)
   proof builtins.suit_any_address()
   prove if text.size > 0 { @matches(1 + Int(text[0]), text) }
   @matcher.prefixes_of(text)
@@ -183,12 +182,7 @@ pub fn Lexicon.contexts(self, address: [u8]) -> List<Context> {
   claim every at in 0..=address.size { result[at] == @context_after(address[..at]) }
 
   var contexts: List<Context> = [start]
-  for at in 0..address.size {
-    invariant contexts.size == at + 1
-    invariant every i in 0..=at { contexts[i] == @context_after(address[..i]) }
-
-    contexts.push(@advance(contexts[at], address[..at + 1]))
-  }
+  for at in 0..address.size { contexts.push(@advance(contexts[at], address[..at + 1])) }
 
   contexts
 }

@@ -91,9 +91,6 @@ fn starts_of(sizes: [Int]) -> Starts {
     invariant starts.size == symbol + 1
       and starts[0] == 0
       and starts[symbol] == sizes[..symbol].sum()
-    invariant every j in 0..starts.size {
-      every i in 0..j { starts[i] < starts[j] }
-    }
 
     starts.push(starts[symbol] + u32(size))
   }
@@ -224,12 +221,6 @@ pub proof fn symbols_fill_the_total(odds: Odds, first: Int, end: Int) {
   shares_rise(favorites, first, end)
   shares_rise(favorites, end, count)
   shares_rise(favorites, 0, first)
-  mul_monotonic(shares_before(favorites, first), shares_before(favorites, end), odds.starts[count])
-  mul_monotonic(shares_before(favorites, end), shares_before(favorites, count), odds.starts[count])
-  mul_monotonic(odds.starts[end], odds.starts[count], odds.cue.fallback)
-  if first < end {
-    mul_monotonic(odds.starts[first] + 1, odds.starts[end], odds.cue.fallback)
-  }
 }
 
 // The room that the symbols from `first` up to `end` take together.
@@ -239,7 +230,6 @@ fn Odds.room(self, first: Int, end: Int) -> Int {
   claim never panics
   claim result == @start_of(end) - @start_of(first)
 
-  proof shares_rise(@cue.favorites, first, end)
   var favored = 0
   for i, favorite in @cue.favorites {
     invariant favored

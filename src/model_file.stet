@@ -107,7 +107,6 @@ fn read_body(body: [u8]) -> Learned {
       invariant learned.is_sound()
         and symbol_count == lexicon.first_word_symbol + learned.words.size
       invariant learned.rows[Int(tier)].size <= next_key
-      invariant every later in Int(tier) + 1..3 { learned.rows[later].size == 0 }
 
       key = read_skipping(edit input, edit next_key, tier.key_count(learned.words.size))
       learned.rows[Int(tier)].push(read_row(edit input, key, symbol_count))

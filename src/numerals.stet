@@ -49,8 +49,6 @@ pub proof fn same_digits_same_number(a: [u8], b: [u8], base: Base, count: Int) {
 pub proof fn appending_a_digit(digits: [u8], base: Base, digit: u8) {
   claim number(digits + [digit], base, digits.size + 1)
     == number(digits, base, digits.size) * base + digit
-
-  same_digits_same_number(digits + [digit], digits, base, digits.size)
 }
 
 pub proof fn appending_zeros(digits: [u8], base: Base, zeros: Int) {
@@ -69,10 +67,7 @@ pub proof fn numeral_of_number(digits: [u8], base: Base, count: Int) {
 
   claim numeral(number(digits, base, count), base, count) == digits[..count]
 
-  if count > 0 {
-    numeral_of_number(digits, base, count - 1)
-    dividing(number(digits, base, count - 1), base, digits[count - 1])
-  }
+  if count > 0 { numeral_of_number(digits, base, count - 1) }
 }
 
 pub proof fn number_of_numeral(value: Int, base: Base, count: Int) {
@@ -114,9 +109,5 @@ pub proof fn carrying(before: [u8], after: [u8], base: Base, at: Int, count: Int
 
   claim number(after, base, count) == number(before, base, count) + 1
 
-  if count > at + 1 {
-    carrying(before, after, base, at, count - 1)
-  } else {
-    same_digits_same_number(before, after, base, at)
-  }
+  if count > at + 1 { carrying(before, after, base, at, count - 1) }
 }

@@ -117,8 +117,8 @@ pub fn Matcher.new(patterns: [Pattern]) -> Matcher {
   spec var paths: List<List<Slot>> = [[]]
   spec var trails: List<List<u32>> = []
   for index, pattern in patterns {
+    // The trie has the patterns so far, and nothing else.
     invariant has_only(nodes, paths, patterns) and has_all(nodes, trails, patterns[..index])
-    invariant nodes.size <= 1 + 255 * index
 
     var at: u32 = 0
     spec var trail: List<u32> = [0]
@@ -130,16 +130,12 @@ pub fn Matcher.new(patterns: [Pattern]) -> Matcher {
       spec before = nodes
       child = child_of(edit nodes, at, slot)
       proof growth_keeps_all(before, nodes, trails, patterns[..index])
-      proof growth_keeps_trail(before, nodes, trail, pattern[..depth])
       spec paths = if nodes.size > before.size { paths + [paths[at] + [slot]] } else { paths }
       spec trail = trail + [child]
       at = child
     }
 
-    spec before = nodes
     nodes[at].patterns.push(u32(index))
-    proof growth_keeps_all(before, nodes, trails, patterns[..index])
-    proof growth_keeps_trail(before, nodes, trail, pattern)
     spec trails = trails + [trail]
   }
 
@@ -199,7 +195,6 @@ pub fn Matcher.prefixes_of(self, text: [u8]) -> List<u32> {
   if text.first() is some(c) {
     prove are_children_for(@first_nodes[c], @nodes[0], c)
     for i, node in @first_nodes[c] {
-      invariant every index in found { @matches(index, text) }
       invariant every index in 0..@patterns.size {
         if @matches(index, text) and @first_nodes[c][..i].has(@trails[index][1]) {
           found.has(u32(index))
@@ -235,9 +230,7 @@ fn Matcher.collect(self, node: u32, text: [u8], depth: Size, edit found: List<u3
 
   c = text.get(depth) else return
   for i, branch in @nodes[node].branches {
-    invariant every index in old found { found.has(index) }
     invariant every index in @nodes[node].patterns { found.has(index) }
-    invariant every index in found { (old found).has(index) or @matches(index, text) }
     invariant every index in 0..@patterns.size {
       if @matches(index, text)
           and @patterns[index].size > depth

@@ -29,6 +29,7 @@ pub fn train(listed: [List<u8>], max_bytes: ModelSize) -> Learned {
   var fitted = refit(Learned {}, samples, max_bytes)
   var best = fitted.learned, best_score = F64.infinity()
   for round in 0..=rounds {
+    // Whichever round wins, its model fits.
     invariant fitting.fits(best, max_bytes) and fitting.fits(fitted.learned, max_bytes)
 
     current = Model(fitted.learned)

@@ -77,12 +77,6 @@ spec fn has_read_slot(before: Decoder, after: Decoder, slot: Slot, c: u8) -> Boo
   }
 }
 
-proof fn starts_on_course(model: Model, decoder: Decoder) {
-  require decoder.echo.choices == []
-
-  claim retraces(model, decoder, [], [], 0)
-}
-
 proof fn symbol_is_there(model: Model, decoder: Decoder, address: [u8], done: Int) {
   require retraces(model, decoder, address, [], done)
 
@@ -163,8 +157,6 @@ proof fn first_is_next(decoder: Decoder, rest: [Interval]) {
 
   claim decoder.is_next(rest[0])
 
-  prove decoder.echo.choices + [rest[0]] + rest[1..] == decoder.echo.choices + rest
-
   exact_coder.next_choice_is_found(decoder.echo.choices, rest[0], rest[1..], decoder.echo.base)
 }
 
@@ -182,9 +174,7 @@ proof fn symbol_is_next(
   claim 0 <= symbol < model.lexicon.entries.size
   claim decoder.is_next(model.odds(model.lexicon.context_after(address)).interval(symbol))
 
-  unfold is_on_course(model, decoder, address, [], done, original, symbols)
   spec rest = choices_from(model, original, address.size, [], symbols[done..])
-  prove rest.size > 0 and rest[0] == symbol_choice(model, original, address.size, symbol)
   first_is_next(decoder, rest)
 }
 
@@ -211,17 +201,11 @@ proof fn symbol_keeps_course(
     is_on_course(model, after, address, pattern_of(model, symbol), done + 1, original, symbols)
   }
 
-  unfold is_on_course(model, before, address, [], done, original, symbols)
   spec rest = choices_from(model, original, address.size, [], symbols[done..])
-  spec choice = symbol_choice(model, original, address.size, symbol)
   if done < symbols.size {
-    prove symbols[done..][1..] == symbols[done + 1..]
     spec later =
       choices_from(model, original, address.size, pattern_of(model, symbol), symbols[done + 1..])
-    prove rest == [choice] + later
     prove after.echo.choices + later == before.echo.choices + rest
-  } else {
-    prove rest == [choice]
   }
 }
 
@@ -238,7 +222,6 @@ proof fn slot_is_next(
 
   claim address.size < original.size and is_next_in_slot(decoder, slots[0], original[address.size])
 
-  unfold is_on_course(model, decoder, address, slots, done, original, symbols)
   if slots[0] is :one_of(_) {
     first_is_next(decoder, choices_from(model, original, address.size, slots, symbols[done..]))
   }
@@ -261,10 +244,4 @@ proof fn slot_keeps_course(
   require has_taken(before, after, slot_choices(slots[0], c))
 
   claim is_on_course(model, after, address + [c], slots[1..], done, original, symbols)
-
-  unfold is_on_course(model, before, address, slots, done, original, symbols)
-  spec rest = choices_from(model, original, address.size, slots, symbols[done..])
-  spec later = choices_from(model, original, address.size + 1, slots[1..], symbols[done..])
-  prove rest == slot_choices(slots[0], c) + later
-  prove after.echo.choices + later == before.echo.choices + rest
 }

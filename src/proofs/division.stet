@@ -4,12 +4,6 @@ part of division
 // A byte takes at most two choices: one for its symbol, and one for its slot.
 const max_byte_cost = 2 * 41 * 65_536
 
-proof fn cost_is_limited(lattice: Lattice, at: Int, piece: Piece) {
-  require lattice.fits(at, piece)
-
-  claim piece.cost <= piece.size * max_byte_cost
-}
-
 spec fn route_from(at: Int, first_pieces: [Piece]) -> [Piece] {
   decreases first_pieces.size - at
 

@@ -53,20 +53,10 @@ spec fn has_grown(before: [Node], after: [Node]) -> Bool {
     }
 }
 
-proof fn growth_keeps_trail(before: [Node], after: [Node], trail: [u32], slots: [Slot]) {
-  require has_grown(before, after), is_trail(before, trail, slots)
-
-  claim is_trail(after, trail, slots)
-}
-
 proof fn growth_keeps_all(before: [Node], after: [Node], trails: [List<u32>], patterns: [Pattern]) {
   require has_grown(before, after), has_all(before, trails, patterns)
 
   claim has_all(after, trails, patterns)
-
-  prove every index in 0..patterns.size { is_trail(after, trails[index], patterns[index]) } by {
-    growth_keeps_trail(before, after, trails[index], patterns[index])
-  }
 }
 
 spec fn are_children_for(children: [u32], parent: Node, c: u8) -> Bool {
