@@ -19,6 +19,7 @@ fn encode(choices: [Interval], base: Base) -> List<u8> {
 // Follows the choices for as long as the code lies in each.
 fn follow(code: [u8], base: Base, choices: [Interval]) -> Decoder {
   from code
+  require code.all(digit => digit < base)  // As `unpack` is proved to make sure.
 
   var decoder = Decoder(code, base)
   for choice in choices {
