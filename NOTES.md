@@ -13,7 +13,7 @@
 3. No other division of my address is cheaper under the model.
 4. An address works even if it's unlike every sample.
 5. My code wastes no characters: it's no longer than its cost in bits, rounded up to a whole
-   character. (The coder's own rounding may add 0.0004 bits for each piece.)
+   character. (The coder's own rounding may add 0.0004 bits for each piece, and for the end.)
 6. The model is never larger than I asked.
 7. A code that's been printed reads the same for good. A damaged model is refused, and not misread.
 
@@ -21,7 +21,8 @@
 - `train` never replaces a file, since printed codes may depend on the model that's there.
 - `train` skips empty lines, counts a repeated sample once, ignores the samples' order, and refuses
   to run with none. A sample file of `-` is standard input. The smallest model is 12 bytes.
-- An address is any bytes. It isn't checked or tidied, and `unpack` prints it as it is.
+- An address is any bytes, up to a terabyte. It isn't checked or tidied, and `unpack` prints it
+  as it is.
 - On standard input, LF or CR LF ends a line, and a byte-order mark at the start is dropped. To keep
   those in an address, give it as an operand.
 - An empty line is the empty address, so output lines match input lines. Its code may be empty.

@@ -55,20 +55,37 @@ Packing an address takes about 30 microseconds. Training takes half a second on 
 half a minute on 90,000.
 
 ## What's proved, checked and tested
-Proved, for every call that returns:
-- A code has only characters of the chosen alphabet.
-- Of all the ways to divide an address into the pieces that the model offers for it, the search
-  returns one that costs least. Costs are counted in 65,536ths of a bit.
-- Training's result, written as a file, is no larger than you asked.
+**Proved,** for every model, every alphabet and every address of up to a terabyte, whatever its bytes:
+- Packing gives a code, and unpacking that with the same model and alphabet gives exactly the address.
+- The code has only characters of the alphabet. Each command uses the alphabet that its options name.
+- The code is that of a cheapest division. No other way to cut the address into matching pieces
+  costs less. Costs come from the odds that the code is written with, in 65,536ths of a bit.
+- The code is no longer than its exact cost in bits, rounded up to a whole character, if 0.0004 bits
+  are allowed for each piece and for the end.
+- `unpack` reads the code of any division, so a change to the search can't spoil a printed code.
+- Any other code is read or refused, without a panic or an endless loop.
+- So is any model's file. One whose checksum is wrong is refused, and one that's accepted works.
+- Only `train` writes a file. It never replaces one, and writes no more bytes than you asked.
 
-Checked on every call: `pack` unpacks each code, and panics unless it gets exactly the address back.
+The main claims are on `pack` and `unpack` in src/codec.stet, and on the commands in src/main.stet.
+`stet prove --list-claims` lists them all. The proofs stop at reading the command line and the
+input, and at printing. They assume that the standard library does what it says, and that memory
+doesn't run out, or the stack, on which the matcher goes up to 64 calls deep.
 
-Only tested:
-- That `pack` never does panic, whatever the bytes, the model and the alphabet.
-- That the model offers every piece that matches, at its true cost. This is compared with a plain search.
-- That a code is no longer than its cost in bits calls for.
-- That training shortens codes, that a damaged model is refused, that earlier codes still read the
-  same, and the command line itself.
+**Checked as it runs:** that what training learns names only pieces and contexts that exist, and
+that its words fit. Training isn't proved to finish, or not to panic. If it panics, nothing is
+saved.
+
+**Only tested:**
+- That printed codes still read the same. The proofs would hold for another format too, so
+  src/format.tests pins this one: 189 codes, the built-in pieces, each byte's context, the odds and
+  the coder's digits.
+- That each preset has the characters in the table above.
+- That a cost is within 2 of those 65,536ths of the true logarithm, for each symbol or open slot.
+  So a division that's cheaper by less than the rounding may lose.
+- That damage changes a model's checksum, and that a model reads back as it was written.
+- That training shortens codes, and that a model is saved whole or not at all.
+- The rest of the command line: options, lines, what's printed, `explain` and exit codes.
 
 ## The code
 | In src/ | Job |
@@ -79,3 +96,4 @@ Only tested:
 | coder, alphabet, codec | arithmetic coding in any base, and packing and unpacking |
 | repeats, survey, vocabulary, fitting, training | learning words and odds within a size |
 | main, explanation | the commands |
+| exact_codec, exact_coder, code_length, numerals, proofs/ | what the claims mean, and their lemmas; none of it is built |

@@ -1,5 +1,5 @@
-// What a division of an address is, what it costs, and what its code is. None of this
-// depends on the search or the matcher. This module is only for the proofs.
+// What a division of an address is, what it costs, and what its code is. None of this depends on
+// the search or the matcher. This module is only for the proofs.
 //
 // A division is a list of symbols, which leaves out the end.
 import ./alphabet { Alphabet }
