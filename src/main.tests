@@ -133,6 +133,13 @@ test "a bad model or alphabet is refused" with scenarios {
   })
 }
 
+test "a mistyped option isn't packed as an address" with scenarios {
+  with_model(() => {
+    result = run_command("pack --model m --alphabt url a.example")
+    expect result.exit_code == 2 and result.stdout == "" and result.stderr.contains("--alphabt")
+  })
+}
+
 test "train keeps to its size, and needs samples" with scenarios {
   with_samples(() => {
     expect run_command("train - --out m --max-bytes 12", input: samples)
