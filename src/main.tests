@@ -140,6 +140,62 @@ test "a mistyped option isn't packed as an address" with scenarios {
   })
 }
 
+type Letter = u8 where 'a' <= it <= 'z'
+
+// A word that has an option's form, such as -a, --all or --all=url.
+type Option { is_long: Bool, first: Letter, rest: List<Letter>, has_value: Bool }
+
+fn Option.name(self) -> Text {
+  concat([if @is_long { "--" } else { "-" }, [@first], @rest.map(c => u8(c))]).utf8_lossy()
+}
+
+fn Option.word(self) -> Text {
+  @name() + if @has_value { "=url" } else { "" }
+}
+
+// Letters after one dash are each an option, so any word that begins with -h asks for help.
+fn Option.exists(self) -> Bool {
+  @name().starts_with("-h")
+    or @name() is "--help" | "--out" | "--model" | "--alphabet" | "--characters"
+}
+
+fn with_empty_model(scene: fn()) {
+  with_samples(() => {
+    write_file("m", model_file.write(model.Learned {}))
+    scene()
+  })
+}
+
+// unpack isn't here, since such a word may be a code.
+test "an option that doesn't exist is refused, wherever it is" (option: Option) with scenarios {
+  if option.exists() { return }
+  with_empty_model(() => {
+    for command in [
+      "pack --model m",
+      "pack --model m a.example",
+      "explain --model m",
+      "explain --model m a.example",
+      "train --out n",
+      "train --out n samples",
+    ] {
+      words = command.words().list()
+      for at in 1..=words.size {
+        line = "{words[..at].join(" ")} {option.word()} {words[at..].join(" ")}"
+        result = run_command(line, input: "b.example\n")
+        expect result.exit_code == 2 and result.stdout == "" and read_file_bytes("n") is none
+      }
+    }
+  })
+}
+
+test "after --, any option is an address" (option: Option) with scenarios {
+  with_empty_model(() => {
+    packed = run_command("pack --model m -- {option.word()}")
+    expect run_command("unpack --model m", input: packed.stdout)
+      == CommandResult { stdout: "{option.word()}\n" }
+  })
+}
+
 test "train keeps to its size, and needs samples" with scenarios {
   with_samples(() => {
     expect run_command("train - --out m --max-bytes 12", input: samples)
