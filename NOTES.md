@@ -26,5 +26,6 @@
 - On standard input, LF or CR LF ends a line, and a byte-order mark at the start is dropped. To keep
   those in an address, give it as an operand.
 - An empty line is the empty address, so output lines match input lines. Its code may be empty.
+- `train`, `pack` and `explain` refuse an option that they don't know. `unpack` takes it for a code.
 - Capitals matter in a code, in every alphabet.
 - `unpack` stops at the first code that it can't read, after printing the addresses before it.

@@ -29,8 +29,9 @@ Build it with `stet build -o tmp/shortlink`, and put it on your PATH. Then:
 takes at most 4,096 bytes, or what you give as `--max-bytes`. It has text that two or more samples
 share, so don't train on secrets. samples/wedding.model is the one that's trained above.
 
-With no operands, `pack` and `unpack` read lines from standard input. Put `--` before a code that
-starts with a dash. The exit code is 1 for a code that can't be read, and 2 for any other mistake.
+With no operands, `pack` and `unpack` read lines from standard input. Put `--` before an address or
+a code that starts with a dash. The exit code is 1 for a code that can't be read, and 2 for any
+other mistake.
 
 ## Alphabets
 | `--alphabet` | Characters | For | Average code |

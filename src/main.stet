@@ -12,18 +12,18 @@ import ./training { ModelSize }
 
 // Packs a web address into a short printable code that holds all of it.
 type Command =
-  | train(samples: cli.FileOrDash, Training)    // learn a model from addresses, one on each line
-  | pack(addresses: List<cli.AnyText>, Coding)  // print each address's code (with none, read lines)
-  | unpack(codes: List<cli.AnyText>, Coding)    // print each code's address (with none, read lines)
-  // show how an address is divided, and what each piece costs
-  | explain(address: cli.AnyText, Coding)
+  | train(samples: cli.FileOrDash, Training)  // learn a model from addresses, one on each line
+  | pack(addresses: List<Text>, Coding)  // print each address's code (with none, read lines)
+  | unpack(codes: List<cli.AnyText>, Coding)  // print each code's address (with none, read lines)
+  | explain(address: Text, Coding)  // show how an address is divided, and what each piece costs
 
 data Training {
   out: cli.File,                // where to save the model, which mustn't exist yet
   max_bytes: ModelSize = 4096,  // the most bytes that the model may take
 }
 
-// These have no short names, since a code such as "-m3" would look like one.
+// These have no short names, since a code such as "-m3" would look like one. That's also why a
+// code is an AnyText. An address mustn't be one, or a mistyped option would be packed.
 data Coding {
   model: cli.File,           // the model that train saved
   alphabet: Preset?,         // the code's alphabet, which is qr unless you choose
@@ -80,19 +80,17 @@ fn Coding.letters(self) -> Alphabet {
 }
 
 // Prints a line for each operand, or if there are none, for each line of standard input.
-fn answer_each(operands: [cli.AnyText], answer: fn([u8]) -> List<u8> fails Failure) {
+fn answer_each(operands: [Text], answer: fn([u8]) -> List<u8> fails Failure) {
   io.with_stdout(add => {
     if operands.is_empty() {
       io.stdin().each_line(line => add(concat([answer(line), "\n"])))
     } else {
-      for operand in operands {
-        add(concat([answer(system.raw_name_bytes(operand.text())), "\n"]))
-      }
+      for operand in operands { add(concat([answer(system.raw_name_bytes(operand)), "\n"])) }
     }
   })
 }
 
-fn pack(addresses: [cli.AnyText], coding: Coding) {
+fn pack(addresses: [Text], coding: Coding) {
   claim before codec.pack(_, used, _) { coding.asks_for(used) }
 
   (letters, trained) = (coding.letters(), load_model(coding.model.path()))
@@ -104,7 +102,7 @@ fn unpack(codes: [cli.AnyText], coding: Coding) {
 
   (letters, trained) = (coding.letters(), load_model(coding.model.path()))
   var number = 0
-  answer_each(codes, code => {
+  answer_each(codes.map(code => code.text()), code => {
     number += 1
     codec.unpack(trained, letters, code) catch e {
       fail Failure.bad_code(match e {
@@ -116,7 +114,7 @@ fn unpack(codes: [cli.AnyText], coding: Coding) {
   })
 }
 
-fn explain(address: cli.AnyText, coding: Coding) {
+fn explain(address: Text, coding: Coding) {
   claim before codec.pack(_, used, _) { coding.asks_for(used) }
 
   (letters, trained) = (coding.letters(), load_model(coding.model.path()))

@@ -81,7 +81,7 @@ test "lines come back exactly, from codes in the chosen alphabet" with scenarios
 test "operands and CR LF lines give the same codes as plain lines" with scenarios {
   with_model(() => {
     packed = run_command("pack --model m", input: "a.example/x\n-b\n")
-    expect run_command("pack --model m a.example/x -b") == packed
+    expect run_command("pack --model m -- a.example/x -b") == packed
     expect run_command("pack --model m", input: "a.example/x\r\n-b") == packed
     expect run_command("unpack --model m {packed.stdout.lines().join(" ")}")
       == CommandResult { stdout: "a.example/x\n-b\n" }
@@ -185,6 +185,15 @@ test "an option that doesn't exist is refused, wherever it is" (option: Option) 
         expect result.exit_code == 2 and result.stdout == "" and read_file_bytes("n") is none
       }
     }
+  })
+}
+
+test "a code that starts with a dash is still a code" with scenarios {
+  with_empty_model(() => {
+    options = "--model m --characters -m"
+    code = run_command("pack {options} a.example").stdout
+    expect code.starts_with("-")
+    expect run_command("unpack {options} {code}") == CommandResult { stdout: "a.example\n" }
   })
 }
 
