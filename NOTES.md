@@ -6,6 +6,16 @@
   keeps and hands out. A code doesn't name either one, since that would cost characters.
 - **How small is a small model?** Taken as 4,096 bytes unless the user asks for another size, and
   never more than 65,536.
+- **Should a code spend a character or two on a check?** It has none, since every character counts.
+  So about 1 in 7 mistyped codes, and half of those that have lost their last character, read as
+  another address with no warning. The wrong model or alphabet can do that too. A check would need
+  a new format.
+- **Should `unpack` insist on `--` before a code that starts with a dash?** It doesn't, since about
+  1 code in 25 does. So in `url` and `ascii`, an unknown option such as `--version` may be read as
+  a code, and print an address.
+- **Will guests unpack codes or models from strangers?** Taken as no. A made-up code can print line
+  breaks and terminal controls, and with a made-up model a short code can take hundreds of
+  megabytes. Ruling those out would mean refusing some addresses, or very long ones.
 
 ## Rules that must always hold
 1. My address comes back exactly, with its capitals, its parameter order and the spelling of its escapes.

@@ -71,7 +71,8 @@ half a minute on 90,000.
 The main claims are on `pack` and `unpack` in src/codec.stet, and on the commands in src/main.stet.
 `stet prove --list-claims` lists them all. The proofs stop at reading the command line and the
 input, and at printing. They assume that the standard library does what it says, and that memory
-doesn't run out, or the stack, on which the matcher goes up to 64 calls deep.
+doesn't run out, or the stack, on which the matcher goes up to 64 calls deep. A forged model can
+make a short code use a great deal of memory, so only use a model that you trust.
 
 **Checked as it runs:** that what training learns names only pieces and contexts that exist, and
 that its words fit. Training isn't proved to finish, or not to panic. If it panics, nothing is
@@ -85,6 +86,7 @@ saved.
 - That a cost is within 2 of those 65,536ths of the true logarithm, for each symbol or open slot.
   So a division that's cheaper by less than the rounding may lose.
 - That damage changes a model's checksum, and that a model reads back as it was written.
+- That the odds are the ones that the model's file gives. The proofs hold for any odds.
 - That training shortens codes, and that a model is saved whole or not at all.
 - The rest of the command line: options, lines, what's printed, `explain` and exit codes.
 
