@@ -1,21 +1,13 @@
 # Notes
 
 ## Open questions
-- **How does a guest's device get the model?** The spec doesn't say. A code holds the whole address,
-  but only the model and the alphabet that made it can read it. The model is a file that the couple
-  keeps and hands out. A code doesn't name either one, since that would cost characters.
-- **How small is a small model?** Taken as 4,096 bytes unless the user asks for another size, and
-  never more than 65,536.
-- **Should a code spend a character or two on a check?** It has none, since every character counts.
-  So about 1 in 7 mistyped codes, and half of those that have lost their last character, read as
-  another address with no warning. The wrong model or alphabet can do that too. A check would need
-  a new format.
-- **Should `unpack` insist on `--` before a code that starts with a dash?** It doesn't, since about
-  1 code in 25 does. So in `url` and `ascii`, an unknown option such as `--version` may be read as
-  a code, and print an address.
-- **Will guests unpack codes or models from strangers?** Taken as no. A made-up code can print line
-  breaks and terminal controls, and with a made-up model a short code can take hundreds of
-  megabytes. Ruling those out would mean refusing some addresses, or very long ones.
+- **Which characters are spaces and controls in a web address?** Taken as Unicode's: all of its white
+  space, such as the no-break space, and U+0000 to U+001F and U+007F to U+009F. Other invisible
+  characters, such as the marks that set the direction of text, are allowed after the host.
+- **Which hosts are valid?** Taken as those that every browser reads as they're written: a name of
+  letters, digits, `-` and `_` between dots, a full IPv4 address, or an IPv6 address in brackets. So
+  `127.1`, `0x7f.0.0.1`, `web.1` and `%61.example` are refused. Allowing more later would spoil no
+  printed link, but allowing less would.
 
 ## Rules that must always hold
 1. My address comes back exactly, with its capitals, its parameter order and the spelling of its escapes.
@@ -26,16 +18,35 @@
    character. (The coder's own rounding may add 0.0004 bits for each piece, and for the end.)
 6. The model is never larger than I asked.
 7. A code that's been printed reads the same for good. A damaged model is refused, and not misread.
+8. Every link that `link` prints gives back exactly my address, both by `follow` and on the page.
+9. Whatever the link, the page never offers anything but a web address, and the host that it shows
+   is the one that Open leads to. It never goes there by itself.
+10. The page reads just the links that `follow` reads, and what's proved of unpacking is true of it.
+11. The page loads nothing from other sites, and sends the code and the address nowhere.
 
 ## Other rules
 - `train` never replaces a file, since printed codes may depend on the model that's there.
 - `train` skips empty lines, counts a repeated sample once, ignores the samples' order, and refuses
-  to run with none. A sample file of `-` is standard input. The smallest model is 12 bytes.
+  to run with none. A sample file of `-` is standard input. A model may be given from 12 to
+  65,536 bytes.
 - An address is any bytes, up to a terabyte. It isn't checked or tidied, and `unpack` prints it
   as it is.
 - On standard input, LF or CR LF ends a line, and a byte-order mark at the start is dropped. To keep
   those in an address, give it as an operand.
 - An empty line is the empty address, so output lines match input lines. Its code may be empty.
-- `train`, `pack` and `explain` refuse an option that they don't know. `unpack` takes it for a code.
+- `train`, `pack`, `explain` and `link` refuse an option that they don't know. `unpack` takes it for
+  a code, and `follow` for a link.
 - Capitals matter in a code, in every alphabet.
 - `unpack` stops at the first code that it can't read, after printing the addresses before it.
+  `follow` does the same with links, and `link` with addresses that aren't web addresses.
+- Models are trusted, and links aren't. A plain code has no check.
+- A link is the page's address as it was given, `#`, the code in the `url` alphabet, and a check
+  character: the address's CRC-32 modulo 62, counted from zero through 0-9, A-Z and a-z.
+- A port is at most five digits and at most 65535. A colon with no digits after it is allowed.
+- Neither `follow` nor the page undoes percent escapes in a link, and only the page's field ignores
+  spaces around one.
+- The page shows the host in small letters and without its port, and the address as it's written.
+- The page takes a link that ends at its `#` for no link, and says that a model is missing or
+  damaged even when there's no link.
+- The page's field is read when it's sent, and not at each key, since the start of a link may pass
+  for another. So it has a button of its own, even after a bad link.
