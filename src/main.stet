@@ -6,9 +6,11 @@ import ./alphabet { Alphabet, ForeignCharacter, Preset }
 import ./codec
 import ./coder { Unreadable }
 import ./explanation
+import ./links { Page }
 import ./model { Model }
 import ./model_file
 import ./training { ModelSize }
+import ./web_address
 
 // Packs a web address into a short printable code that holds all of it.
 type Command =
@@ -16,6 +18,7 @@ type Command =
   | pack(addresses: List<Text>, Coding)  // print each address's code (with none, read lines)
   | unpack(codes: List<cli.AnyText>, Coding)  // print each code's address (with none, read lines)
   | explain(address: Text, Coding)  // show how an address is divided, and what each piece costs
+  | link(addresses: List<Text>, Linking)  // print each web address's link (with none, read lines)
 
 data Training {
   out: cli.File,                // where to save the model, which mustn't exist yet
@@ -30,8 +33,14 @@ data Coding {
   characters: cli.AnyText?,  // an alphabet of your own
 } where alphabet is none or characters is none, "give --alphabet or --characters, and not both"
 
+data Linking {
+  model: cli.File,  // the model that's beside the page
+  page: Text,       // the page's web address
+}
+
 Command is cli.Cli
 Training is cli.Cli { out as "--out MODEL", max_bytes as "--max-bytes N" }
+Linking is cli.Cli { model as "--model MODEL", page as "--page PAGE" }
 
 Coding is cli.Cli {
   model as "--model MODEL", alphabet as "--alphabet", characters as "--characters TEXT"
@@ -125,6 +134,24 @@ fn explain(address: Text, coding: Coding) {
   })
 }
 
+fn link(addresses: [Text], options: Linking) {
+  page = Page.parse(system.raw_name_bytes(options.page))
+    else fail Failure.bad_setup("--page has to be a web address with no #")
+  trained = load_model(options.model.path())
+  var number = 0
+  answer_each(addresses, bytes => {
+    number += 1
+    address =
+      web_address.parse(bytes) else fail Failure.bad_setup("address {number} isn't a web address")
+    made = links.make(trained, page, address)
+    if made.size >= bytes.size {
+      io.print_error("shortlink: warning: link {number} is no shorter than its address")
+    }
+
+    made
+  })
+}
+
 fn run(command: Command) {
   // Only train writes a file, which is a new one, and no larger than was asked.
   claim never uses files except [files.read, io.save_new]
@@ -137,6 +164,7 @@ fn run(command: Command) {
     :pack(addresses, coding) => pack(addresses, coding)
     :unpack(codes, coding) => unpack(codes, coding)
     :explain(address, coding) => explain(address, coding)
+    :link(addresses, options) => link(addresses, options)
   }
 }
 

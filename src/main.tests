@@ -175,6 +175,8 @@ test "an option that doesn't exist is refused, wherever it is" (option: Option) 
       "pack --model m a.example",
       "explain --model m",
       "explain --model m a.example",
+      "link --model m --page https://w.example/",
+      "link --model m --page https://w.example/ https://a.example/",
       "train --out n",
       "train --out n samples",
     ] {
@@ -243,4 +245,81 @@ test "of two runs that save to one name, just one does" with scenarios {
 
 test "whatever fails, the model is saved whole or not at all" with scenarios {
   with_samples(() => check_all_or_nothing("train samples --out m --max-bytes 20"))
+}
+
+const wedding_samples = """
+  https://www.google.com/maps/place/Rose+Barn/@51.3811204,-2.3590123,17z
+  https://www.google.com/maps/place/Old+Mill/@52.2053370,0.1218170,17z
+  https://www.google.com/maps/place/Town+Hall/@53.4792510,-2.2446330,17z
+  https://www.amazon.com/wedding/registry/2XK7Q9ZL4MB1T
+  https://www.amazon.com/wedding/registry/3HD8W2PN6RC5V
+  https://www.amazon.com/wedding/registry/1JF4Y7TA9GE0S
+  """
+
+const wedding_page = "https://wedding.example/go/"
+const link_command = "link --model m --page {wedding_page}"
+
+const registry = "https://www.amazon.com/wedding/registry/2XK7Q9ZL4MB1T"
+const registry_link = "{wedding_page}#a6SACB-tFOKZP"
+const barn = "https://www.google.com/maps/place/Rose+Barn/@51.3811204,-2.3590123,17z"
+const barn_link = "{wedding_page}#oJBgjsUtslsF_kSS7yMQ3hG"
+const hall = "HTTP://Maps.Example:8080/Château?b=%2f&a=%2F#Hall"
+const hall_link = "{wedding_page}#7FERMBXKGRf0Dyw95PpTIZ0otJYPgjYWsY7bmpn7bS_C2fZYeWeqtaTQJ"
+
+fn with_wedding_model(scene: fn()) {
+  with_samples(() => {
+    trained = run_command("train - --out m", input: wedding_samples)
+    expect trained.exit_code == 0 and trained.stdout == ""
+    scene()
+  })
+}
+
+test "link prints a link for each address, and warns of one that's no shorter" with scenarios {
+  with_wedding_model(() => {
+    expect run_command("{link_command} {registry} {hall}") == CommandResult {
+      stdout: "{registry_link}\n{hall_link}\n",
+      stderr: "shortlink: warning: link 2 is no shorter than its address\n",
+    }
+  })
+}
+
+test "the warning begins where a link has as many bytes as its address" with scenarios {
+  with_wedding_model(() => {
+    // With "#" and the 13 characters after it, this page's link has 52 bytes, but 51 characters.
+    page = "https://wedding.example/é/our-big-day"
+    expect registry.size == 53
+    expect run_command("link --model m --page {page} {registry}")
+      == CommandResult { stdout: "{page}#a6SACB-tFOKZP\n" }
+    expect run_command("link --model m --page {page}/ {registry}").stderr.contains("no shorter")
+  })
+}
+
+test "link stops at the first address that isn't a web address" with scenarios {
+  with_wedding_model(() => {
+    bad = each(registry.trim_prefix("https://"), "", "{registry} ")
+    expect run_command(link_command, input: "{barn}\r\n{bad}\n{registry}\n")
+      == CommandResult { ..failure(2, "address 2 isn't a web address"), stdout: "{barn_link}\n" }
+    expect run_command("{link_command} https://www.amazon.com@gifts.example/")
+      == failure(2, "address 1 isn't a web address")
+  })
+}
+
+test "link needs a page that's a web address with no fragment" with scenarios {
+  with_wedding_model(() => {
+    for page in ["{wedding_page}#top", "{wedding_page}#", "wedding.example/go/"] {
+      for operand in [registry, ""] {
+        expect run_command("link --model m --page {page} {operand}")
+          == failure(2, "--page has to be a web address with no #")
+      }
+    }
+
+    expect run_command("link --model m {registry}").exit_code == 2
+  })
+}
+
+test "link has no choice of alphabet" with scenarios {
+  with_wedding_model(() => {
+    result = run_command("{link_command} {each("--alphabet url", "--characters ab")} {registry}")
+    expect result.exit_code == 2 and result.stdout == ""
+  })
 }
