@@ -25,3 +25,20 @@ pub fn make(model: Model, page: Page, address: WebAddress) -> List<u8> {
   bytes = address.href.bytes
   concat([page.address.href, "#", codec.pack(model, letters, bytes), [check_of(bytes)]])
 }
+
+pub table BadLink   | message: Str {
+  unreadable        | "is mistyped or cut short, or was made with another model"
+  not_a_web_address | "doesn't hold a web address"
+}
+
+// All that matters in a link is what follows its first "#". That part will do by itself, too.
+pub fn fragment_of(link: [u8]) -> [u8] { link.cut('#').1 else link }
+
+// The command and the page both read links with this.
+pub fn follow(model: Model, link: [u8]) -> WebAddress fails BadLink {
+  fragment = fragment_of(link)
+  check = fragment.last() else fail :unreadable
+  bytes = codec.unpack(model, letters, fragment[..fragment.size - 1]) catch _ { fail :unreadable }
+  if check != check_of(bytes) { fail :unreadable }
+  web_address.parse(bytes) else fail :not_a_web_address
+}

@@ -1,4 +1,6 @@
+import ./fixtures { Fragment }
 import ./model { Learned }
+import ./patterns
 
 fn page_at(text: Str) -> Page { Page.parse(text) else panic("it's a page's address") }
 fn web(text: Str) -> WebAddress { web_address.parse(text) else panic("it's a web address") }
@@ -22,5 +24,51 @@ test "the check counts through the digits, the capitals and the small letters" {
     code = codec.pack(model, Alphabet(Preset.url.characters), address)
     expect make(model, page_at("http://W.example"), web(address))
       == concat(["http://W.example#", code, check])
+  }
+}
+
+test "a link gives back its address under any model" (seed: u8, parts: List<Fragment>) {
+  model = Model(fixtures.arbitrary_learned(seed))
+  address = web("HTTP://a.Example/{fixtures.address_of(parts).utf8_lossy()}")
+  link = make(model, page_at("https://w.example/?a"), address)
+  expect follow(model, link) == address
+  expect follow(model, link["https://w.example/?a#".size..]) == address
+}
+
+// What anyone could put after the "#", for any bytes.
+fn forge(model: Model, bytes: [u8]) -> List<u8> {
+  concat([codec.pack(model, letters, bytes), [check_of(bytes)]])
+}
+
+test "only the right check will do" {
+  model = Model(Learned {})
+  good = forge(model, "https://a.example/")
+  code = good[..good.size - 1]
+  expect follow(model, code) fails :unreadable
+  for c in patterns.every_byte {
+    if c != good[code.size] {
+      expect follow(model, concat(["#", code, [c]])) fails :unreadable
+    }
+  }
+}
+
+test "all up to the first # is ignored, and nothing else is" {
+  model = Model(Learned {})
+  good = forge(model, "https://a.example/").utf8_lossy()
+  expect follow(model, concat([[0xff], " any thing?#", good])).href == "https://a.example/"
+
+  escaped = "%{Int(good[0]).hex(2)}{good[1..]}"
+  for bad in ["", "#", "##{good}", "#{good}#", "# {good}", " {good}", "{good} ", escaped] {
+    expect follow(model, bad) fails :unreadable
+  }
+}
+
+test "a made-up link gives a web address or nothing" (rest: List<u8>) {
+  model = Model(Learned {})
+  bytes = concat([each("", "javascript:", "https://a.example@", "https://a.example/"), rest])
+  if web_address.parse(bytes) is some(address) {
+    expect follow(model, forge(model, bytes)) == address
+  } else {
+    expect follow(model, forge(model, bytes)) fails :not_a_web_address
   }
 }

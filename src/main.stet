@@ -19,6 +19,8 @@ type Command =
   | unpack(codes: List<cli.AnyText>, Coding)  // print each code's address (with none, read lines)
   | explain(address: Text, Coding)  // show how an address is divided, and what each piece costs
   | link(addresses: List<Text>, Linking)  // print each web address's link (with none, read lines)
+  // print each link's address (with none, read lines)
+  | follow(links: List<cli.AnyText>, Following)
 
 data Training {
   out: cli.File,                // where to save the model, which mustn't exist yet
@@ -38,9 +40,14 @@ data Linking {
   page: Text,       // the page's web address
 }
 
+data Following {
+  model: cli.File,  // the model that the links were made with
+}
+
 Command is cli.Cli
 Training is cli.Cli { out as "--out MODEL", max_bytes as "--max-bytes N" }
 Linking is cli.Cli { model as "--model MODEL", page as "--page PAGE" }
+Following is cli.Cli { model as "--model MODEL" }
 
 Coding is cli.Cli {
   model as "--model MODEL", alphabet as "--alphabet", characters as "--characters TEXT"
@@ -152,6 +159,19 @@ fn link(addresses: [Text], options: Linking) {
   })
 }
 
+fn follow(operands: [cli.AnyText], options: Following) {
+  trained = load_model(options.model.path())
+  var number = 0
+  answer_each(operands.map(operand => operand.text()), given => {
+    number += 1
+    address = links.follow(trained, given) catch e {
+      fail Failure.bad_code("link {number} {e.message}")
+    }
+
+    copy address.href.bytes
+  })
+}
+
 fn run(command: Command) {
   // Only train writes a file, which is a new one, and no larger than was asked.
   claim never uses files except [files.read, io.save_new]
@@ -165,6 +185,7 @@ fn run(command: Command) {
     :unpack(codes, coding) => unpack(codes, coding)
     :explain(address, coding) => explain(address, coding)
     :link(addresses, options) => link(addresses, options)
+    :follow(operands, options) => follow(operands, options)
   }
 }
 

@@ -323,3 +323,42 @@ test "link has no choice of alphabet" with scenarios {
     expect result.exit_code == 2 and result.stdout == ""
   })
 }
+
+test "follow reads a link to any page, or just what's after the #" with scenarios {
+  with_wedding_model(() => {
+    given = [hall_link, "http://moved.example/#oJBgjsUtslsF_kSS7yMQ3hG", "a6SACB-tFOKZP"]
+    expected = CommandResult { stdout: "{hall}\n{barn}\n{registry}\n" }
+    expect run_command("follow --model m", input: given.join("\n") + "\n") == expected
+    expect run_command("follow --model m", input: "\u{feff}" + given.join("\r\n")) == expected
+    expect run_command("follow --model m {given.join(" ")}") == expected
+  })
+}
+
+test "follow stops at a link that it can't read" with scenarios {
+  with_wedding_model(() => {
+    stopped = CommandResult {
+      ..failure(1, "link 2 is mistyped or cut short, or was made with another model"),
+      stdout: "{barn}\n",
+    }
+
+    // A wrong code, a foreign character, a wrong check, no check and nothing at all.
+    for bad in ["a6S2CB-tFOKZP", "a6S.CB-tFOKZP", "a6SACB-tFOKZQ", "a6SACB-tFOKZ", ""] {
+      expect run_command("follow --model m {barn_link} {wedding_page}#{bad} {registry_link}")
+        == stopped
+    }
+
+    expect run_command("follow --model m", input: "{barn_link}\n\n{registry_link}\n") == stopped
+    expect run_command("follow --model m {wedding_page}#7BrKA6tUqsaQu_CUJ-YLQKYhAACkMY2lSmw")
+      == failure(1, "link 1 doesn't hold a web address")
+    expect run_command("follow --model samples {barn_link}")
+      == failure(2, "samples: this isn't a model")
+  })
+}
+
+test "a link that starts with a dash is still a link" with scenarios {
+  with_wedding_model(() => {
+    expect run_command("follow --model m -m#a6SACB-tFOKZP -- --model#a6SACB-tFOKZP")
+      == CommandResult { stdout: "{registry}\n{registry}\n" }
+    expect run_command("follow --model m --alphabet").exit_code == 1
+  })
+}
