@@ -1,0 +1,70 @@
+// The page that a link leads to, which unpacks the address on the guest's phone.
+import router
+import site
+import web
+import /src/links
+import /src/model { Model }
+import /src/model_file
+import /src/web_address { WebAddress }
+
+const config = site.Config { base: "./" }  // So that it works in any folder.
+
+type ModelState = loading | unusable | loaded(Model)
+
+var model_state = ModelState.loading
+
+task load_model {
+  // A site may keep its files behind a redirect. The page's policy holds that to the same site.
+  answer = await web.send("./shortlink.model", web.Request { max_redirects: 20 })
+  @model_state = state_after(answer)
+}
+
+fn state_after(answer: web.SendResult) -> ModelState {
+  :response(response) = answer else return :unusable
+  if not response.ok() { return :unusable }
+  :loaded(Model(model_file.read(response.body) catch _ { return :unusable }))
+}
+
+view Page() {
+  <main aria-live="polite">
+    match @model_state {
+      :loading => <p>"One moment…"</p>
+      :unusable => {
+        <h1>"This page isn't working"</h1>
+        <p>
+          "A file that it needs, shortlink.model, is missing or damaged. Your link may be fine."
+        </p>
+        <p>"Check your connection and reload the page, or tell whoever gave you the link."</p>
+      }
+      // This isn't router.fragment(), which would undo escapes that `follow` doesn't.
+      :loaded(model) => <Reading model={model} fragment={router.url.cut('#').1} key={router.url}/>
+    }
+  </main>
+}
+
+view Reading(model: Model, fragment: Str?) {
+  live found = if fragment is some(part) { address_in(model, "#{part}") } else { none }
+
+  if @found is some(address) {
+    <Offer address={address}/>
+  } else if fragment is not none {
+    <h1>"This link can't be read"</h1>
+    <p>"It may be mistyped or cut short. Scan it again, or ask whoever gave it to you."</p>
+  } else {
+    <h1>"Open a link"</h1>
+  }
+}
+
+fn address_in(model: Model, link: Str) -> WebAddress? {
+  links.follow(model, link) catch _ { return none }
+}
+
+view Offer(address: WebAddress) {
+  <p class="caption">"This link leads to"</p>
+  <h1 translate="no">{address.host}</h1>
+
+  // Without "external", the router would keep an address on this same site for itself.
+  <a class="open" href={address.href} rel="external noreferrer">"Open"</a>
+  <p class="caption">"The whole address"</p>
+  <p class="address" translate="no">{address.href}</p>
+}
