@@ -5,6 +5,7 @@
   --ink: #26221f;
   --muted: #625b54;
   --accent: #2f5d50;
+  --warning: #9c2f24;
   color: var(--ink);
   background: var(--paper);
 }
@@ -15,6 +16,7 @@
     --ink: #f1ece5;
     --muted: #b5aca2;
     --accent: #9fd3c1;
+    --warning: #f2a79e;
   }
 }
 
@@ -35,16 +37,36 @@ p { margin: 0 0 1rem; }
 .caption { margin-bottom: 0.25rem; color: var(--muted); }
 .address { font: 0.9rem/1.6 ui-monospace, monospace; word-break: break-all; }
 
-.open {
+form { margin-top: 1.5rem; }
+[role=alert] { color: var(--warning); }
+
+input {
+  width: 100%;
+  margin: 0.4rem 0;
+  padding: 0.75rem;
+  font: 1rem ui-monospace, monospace;
+  color: inherit;
+  background: transparent;
+  border: 1px solid var(--muted);
+  border-radius: 0.6rem;
+}
+
+.open, button {
   display: block;
+  width: 100%;
   margin: 1.5rem 0 2rem;
   padding: 0.85rem;
+  font: inherit;
   font-weight: 600;
   text-align: center;
   text-decoration: none;
   color: var(--paper);
   background: var(--accent);
+  border: 0;
   border-radius: 0.6rem;
+  cursor: pointer;
 }
+
+button:disabled { opacity: 0.5; cursor: default; }
 
 :focus-visible { outline: 3px solid var(--accent); outline-offset: 2px; }

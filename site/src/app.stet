@@ -1,6 +1,7 @@
 // The page that a link leads to, which unpacks the address on the guest's phone.
 import router
 import site
+import unicode
 import web
 import /src/links
 import /src/model { Model }
@@ -43,16 +44,52 @@ view Page() {
 }
 
 view Reading(model: Model, fragment: Str?) {
+  var typed = ""
+  var is_typed_refused = false
   live found = if fragment is some(part) { address_in(model, "#{part}") } else { none }
+
+  // A good link goes in the page's address, so that it outlasts a reload. A bad one stays in the
+  // field, to be corrected.
+  fn read_typed() {
+    link = unicode.trim(@typed)
+    if address_in(model, link) is none {
+      @is_typed_refused = true
+    } else {
+      router.push("#{links.fragment_of(link).utf8_lossy()}")
+    }
+  }
 
   if @found is some(address) {
     <Offer address={address}/>
-  } else if fragment is not none {
-    <h1>"This link can't be read"</h1>
-    <p>"It may be mistyped or cut short. Scan it again, or ask whoever gave it to you."</p>
-  } else {
-    <h1>"Open a link"</h1>
+    return
   }
+
+  if fragment is not none {
+    <h1>"This link can't be read"</h1>
+    <p>"It may be mistyped or cut short. Try it again, or ask whoever gave it to you."</p>
+  } else {
+    <h1>"Where does your link lead?"</h1>
+  }
+
+  // A spelling checker may send what's typed to its maker.
+  <form on.submit={read_typed()}>
+    <label>
+      "Type or paste the link, or the part after its #"
+      <input
+        value={edit @typed}
+        on.input={@is_typed_refused = false}
+        inputmode="url"
+        autocapitalize="none"
+        autocomplete="off"
+        autocorrect="off"
+        spellcheck="false"
+      />
+    </label>
+    if @is_typed_refused {
+      <p role="alert">"That link can't be read. Check each character, and its capitals."</p>
+    }
+    <button disabled={@typed.is_blank()}>"Show the address"</button>
+  </form>
 }
 
 fn address_in(model: Model, link: Str) -> WebAddress? {

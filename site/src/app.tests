@@ -142,3 +142,47 @@ test "a link that changes while the model is loading is the one that's read" {
   wait(5s)
   expect_offer(tab, "maps.example", hall)
 }
+
+const field = "Type or paste the link, or the part after its #"
+const welcome = "Where does your link lead?"
+
+test "with no link, or a bad one, a link can be typed or pasted" {
+  good = fragment_for(hall)
+  (start, heading) = each(("/", welcome), ("/?from=card#a", unreadable))
+  for link in [good, "#{good}", " \u{a0}{good}\t ", " http://moved.example/?a#{good} "] {
+    tab = open_tab(start)
+    tab.paste(field, link)
+    expect_no_offer(tab, heading)
+    tab.click("Show the address")
+    expect_offer(tab, "maps.example", hall)
+    expect tab.address() == "{start.cut('#').0}#{good}"
+    tab.back()
+    expect_no_offer(tab, heading)
+    expect tab.value(field) == ""
+  }
+}
+
+test "a bad link stays in the field, to be corrected" {
+  good = fragment_for(registry)
+  for bad in [good[1..], "https://w.example/#", "# {good}", "##{good}", fragment_for("tel:1")] {
+    tab = open_tab("/")
+    tab.type(field, bad)
+    tab.press("enter")
+    expect_no_offer(tab, welcome)
+    expect tab.has_text(css("form"), "can't be read")
+    expect tab.value(field) == bad and tab.address() == "/"
+    tab.type(field, good)
+    expect not tab.has_text(css("form"), "can't be read")
+    tab.press("enter")
+    expect_offer(tab, "www.amazon.com", registry)
+  }
+}
+
+test "what was typed goes when the link changes" {
+  tab = open_tab("/#a")
+  tab.type(field, "b")
+  tab.press("enter")
+  tab.visit("/#c")
+  expect tab.value(field) == "" and not tab.has_text(css("form"), "can't be read")
+  expect Server.requests.size == 1
+}
