@@ -64,3 +64,16 @@ test "any other text may follow the host" (rest: Text) {
   address = parse("https://a.example{each("/", "?", "#")}{rest}")
   expect address?.host == if allowed { "a.example" } else { none }
 }
+
+const host_parts: List<Text> = [
+  "a", "Z", "0", "1", "255", "0x", "-", "_", ".", "xn--", "1.2.3.4", ":", "::", "[::", "[", "]",
+  "@",
+]
+
+type HostPart = Int where 0 <= it < host_parts.size
+
+// This also gives parse's tested claim hosts of every shape.
+test "the host is all that's between the scheme and the port" (parts: List<HostPart>) {
+  host = parts.first_items(each(2, 3, 6)).map(part => host_parts[part]).join("")
+  if parse("hTTp://{host}:80/") is some(address) { expect address.host == host.lower_ascii() }
+}
