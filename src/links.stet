@@ -3,27 +3,46 @@
 import crc
 import ./alphabet { Alphabet, Preset }
 import ./codec
+import ./division
 import ./model { Model }
 import ./web_address { WebAddress }
 
 const letters = Alphabet(Preset.url.characters)
 
-// These are all letters and digits, so a link doesn't end in what looks like punctuation.
-const check_characters = "0123456789ABCDEFGHIJKLMNOPQRSTUVWXYZabcdefghijklmnopqrstuvwxyz"
-
-fn check_of(address: [u8]) -> u8 { check_characters[crc.crc32(0, address) % 62] }
+// The alphabet's first 62 characters are its digits, capitals and small letters.
+fn check_of(address: [u8]) -> u8 { letters.characters[crc.crc32(0, address) % 62] }
 
 // Where the page is published.
 pub type Page { pub readonly address: WebAddress }
+  claim not @address.href.bytes.has('#')
 
 pub fn Page.parse(bytes: [u8]) -> Page? {
+  claim result?.address == if bytes.has('#') { none } else { web_address.parse(bytes) }
+
   if bytes.has('#') { return none }
   Page { address: try web_address.parse(bytes) }
 }
 
 pub fn make(model: Model, page: Page, address: WebAddress) -> List<u8> {
+  require address.href.size <= division.max_address_size
+
+  claim never panics except ["deep recursion"]
+  claim terminates
+  claim follow(model, result) == address
+
+  // It gives the same wherever the page has moved to, and has nothing that a browser would escape.
+  claim result == page.address.href.bytes + ['#'] + fragment_of(result)
+  claim follow(model, fragment_of(result)) == address
+  claim every c in fragment_of(result) { c is '0'..='9' | 'A'..='Z' | 'a'..='z' | '-' | '_' }
+
   bytes = address.href.bytes
-  concat([page.address.href, "#", codec.pack(model, letters, bytes), [check_of(bytes)]])
+  fragment = concat([codec.pack(model, letters, bytes), [check_of(bytes)]])
+  prove every c in letters.characters { c is '0'..='9' | 'A'..='Z' | 'a'..='z' | '-' | '_' }
+  prove every c in fragment { letters.characters.has(c) }
+  prove not fragment.has('#')
+  proof cut_join(page.address.href.bytes, '#', fragment)
+  proof cut_join(fragment, '#', [])
+  concat([page.address.href, "#", fragment])
 }
 
 pub table BadLink   | message: Str {
@@ -36,6 +55,15 @@ pub fn fragment_of(link: [u8]) -> [u8] { link.cut('#').1 else link }
 
 // The command and the page both read links with this.
 pub fn follow(model: Model, link: [u8]) -> WebAddress fails BadLink {
+  claim never panics
+  claim terminates
+  claim if succeeds {
+    given = fragment_of(link)
+    given.size > 0
+      and result.href.bytes == codec.unpack(model, letters, given[..given.size - 1])
+      and given[given.size - 1] == check_of(result.href)
+  }
+
   fragment = fragment_of(link)
   check = fragment.last() else fail :unreadable
   bytes = codec.unpack(model, letters, fragment[..fragment.size - 1]) catch _ { fail :unreadable }
