@@ -10,6 +10,15 @@ import /src/web_address { WebAddress }
 
 const config = site.Config { base: "./" }  // So that it works in any folder.
 
+// All that the page ever asks for is its model, and it never goes further than another fragment.
+claim before web.send(url, request) {
+  url == "./shortlink.model" and request.body is :empty and request.headers.is_empty()
+}
+
+claim never uses Http except [web.send]
+claim before router.push(to) { to.starts_with("#") }
+claim never uses Nav except [router.push]
+
 type ModelState = loading | unusable | loaded(Model)
 
 var model_state = ModelState.loading
@@ -21,6 +30,8 @@ task load_model {
 }
 
 fn state_after(answer: web.SendResult) -> ModelState {
+  claim never panics
+
   :response(response) = answer else return :unusable
   if not response.ok() { return :unusable }
   :loaded(Model(model_file.read(response.body) catch _ { return :unusable }))
@@ -93,6 +104,10 @@ view Reading(model: Model, fragment: Str?) {
 }
 
 fn address_in(model: Model, link: Str) -> WebAddress? {
+  claim never panics
+  claim (result is not none) == links.follow(model, link) succeeds
+  claim if result is some(address) { address == links.follow(model, link) }
+
   links.follow(model, link) catch _ { return none }
 }
 
