@@ -36,3 +36,15 @@ code=0
 "$PROGRAM" unpack --model model --alphabet digits < digits > back 2> error || code=$?
 test $code = 1
 test ! -s back
+
+# Links, for all those samples and for a megabyte's address.
+{ cat many; printf 'https://a.example/'; tr -cd 'a-zA-Z0-9#%/?' < noise | sed 's/.*/&&&&/'; echo; } > web
+"$PROGRAM" link --model model --page https://w.example/ < web > links 2> warnings
+"$PROGRAM" follow --model model < links > back
+cmp back web
+
+# A long link that nobody made is refused too.
+code=0
+"$PROGRAM" follow --model model < digits > back 2> error || code=$?
+test $code = 1
+test ! -s back

@@ -19,3 +19,14 @@ test "$("$PROGRAM" unpack --model model -- "$code")" = "$odd"
 
 # Every character counts, so training mustn't get worse. It gives about 30.5 for each address.
 test "$(tr -d '\n' < qr.codes | wc -c)" -le $((31 * 60))
+
+# A link holds only UTF-8, and so does its page's address.
+refuses_to_link() {
+  code=0
+  "$PROGRAM" link --model model "$@" > links 2> error || code=$?
+  test $code = 2
+  test ! -s links
+}
+
+refuses_to_link --page https://w.example/ "$(printf 'https://a.example/\377')"
+refuses_to_link --page "$(printf 'https://w.example/\377')" https://a.example/
