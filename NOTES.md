@@ -4,10 +4,10 @@
 - **Which characters are spaces and controls in a web address?** Taken as Unicode's: all of its white
   space, such as the no-break space, and U+0000 to U+001F and U+007F to U+009F. Other invisible
   characters, such as the marks that set the direction of text, are allowed after the host.
-- **Which hosts are valid?** Taken as those that every browser reads as they're written: a name of
-  letters, digits, `-` and `_` between dots, a full IPv4 address, or an IPv6 address in brackets. So
-  `127.1`, `0x7f.0.0.1`, `web.1` and `%61.example` are refused. Allowing more later would spoil no
-  printed link, but allowing less would.
+- **Which hosts are valid?** Taken as a name of letters, digits, `-` and `_` between dots, a full
+  IPv4 address, or an IPv6 address in brackets. `127.1`, `0x7f.0.0.1`, `%61.example` and `web.1` are
+  refused, since a browser would change or refuse them. What follows `xn--` isn't checked, so a
+  browser may still refuse that. Allowing more later would spoil no printed link, but less would.
 
 ## Rules that must always hold
 1. My address comes back exactly, with its capitals, its parameter order and the spelling of its escapes.

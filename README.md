@@ -3,7 +3,8 @@
 Packs a web address into a short printable code that holds the whole address, so no lookup service
 has to outlive the invitation. It learns hosts, path words and parameter names from sample
 addresses, finds the cheapest way to divide an address into known pieces, numbers, escapes and
-identifiers, and arithmetic-codes those straight into the alphabet that you choose.
+identifiers, and arithmetic-codes those straight into the alphabet that you choose. A small web page
+unpacks the address on a guest's phone.
 
 Build it with `stet build -o tmp/shortlink`, and put it on your PATH. Then:
 
@@ -29,9 +30,52 @@ Build it with `stet build -o tmp/shortlink`, and put it on your PATH. Then:
 takes at most 4,096 bytes, or what you give as `--max-bytes`. It has text that two or more samples
 share, so don't train on secrets. samples/wedding.model is the one that's trained above.
 
-With no operands, `pack` and `unpack` read lines from standard input. Put `--` before an address or
-a code that starts with a dash. The exit code is 1 for a code that can't be read, and 2 for any
-other mistake.
+With no operands, `pack`, `unpack`, `link` and `follow` read lines from standard input. Put `--`
+before an address or a code that starts with a dash. The exit code is 1 for a code or a link that
+can't be read, and 2 for any other mistake.
+
+## From samples to a QR code
+1. **Train a model** on a file of addresses like yours, one on each line. samples/training.txt will
+   do for a start. The model will be public, so leave out anything private.
+
+       $ shortlink train samples/training.txt --out my.model
+
+2. **Build the page,** which takes a few minutes and needs Node 22.15 or later. Put your model
+   beside it as `shortlink.model`. The same page serves for any model.
+
+       $ stet release
+       $ cp -R site/dist ../invitation
+       $ cp my.model ../invitation/shortlink.model
+
+3. **Publish that folder** anywhere on any site that serves plain files. Say that it's now at
+   `https://ab.example/1/`. Open that, and you should be asked for a link. **Keep this address
+   short:** it begins every link, so each of its characters makes the QR code denser.
+
+4. **Make your link.** If it's no shorter than the address, you get a warning, and the address
+   itself would make the smaller QR code.
+
+       $ shortlink link --model my.model --page https://ab.example/1/ 'https://www.google.com/maps/place/Rose+Barn/@51.3811204,-2.3590123,17z'
+       https://ab.example/1/#kN1j9WIla3OttlZRiMBbWqqcG
+
+5. **Give the link to any QR code maker,** exactly as it is, capitals and all. Scan it with a phone
+   before you print. The page shows the host, the whole address and an Open button.
+
+**A new model needs a new folder.** A link can only be read with the model that made it, so never
+replace a published `shortlink.model`. Publish another copy of the page, as at
+`https://ab.example/2/`.
+
+The page stores no addresses, so any copy of it with that model will do, and a guest can paste a
+link into it. It needs Safari 17, Chrome 114 or Firefox 125. With the model, a link outlives the
+page:
+
+    $ shortlink follow --model my.model 'https://ab.example/1/#kN1j9WIla3OttlZRiMBbWqqcG'
+    https://www.google.com/maps/place/Rose+Barn/@51.3811204,-2.3590123,17z
+
+A link holds only a web address: `http://` or `https://`, a valid ASCII host with no user name,
+perhaps a port, and any path, query and fragment, in UTF-8 with no space, backslash or control
+character. The page's address has to be one too, with no `#`. A link's last character is a check. In
+a trial, 5 of 6,000 links with one wrong character were still read. Anyone can make up a link that
+passes, which is why the page shows the host and waits.
 
 ## Alphabets
 | `--alphabet` | Characters | For | Average code |
@@ -49,8 +93,8 @@ are invented, in the shapes that map and gift list sites use, and real addresses
 on real ones if you can. Under the same model, 500 real addresses from unrelated sites went from an
 average of 49 characters to 43 in `qr`.
 
-No characters are spent on a checksum. In a trial, `unpack` refused 87% of codes with one wrong
-character, and 59% of those that had lost their last. The rest read as some other address.
+A plain code spends no characters on a checksum. In a trial, `unpack` refused 87% of codes with one
+wrong character, and 59% of those that had lost their last. The rest read as some other address.
 
 Packing an address takes about 30 microseconds. Training takes half a second on 400 samples, and
 half a minute on 90,000.
@@ -67,12 +111,22 @@ half a minute on 90,000.
 - Any other code is read or refused, without a panic or an endless loop.
 - So is any model's file. One whose checksum is wrong is refused, and one that's accepted works.
 - Only `train` writes a file. It never replaces one, and writes no more bytes than you asked.
+- A link that's been made gives back exactly its address, and so does the part after its `#` alone.
+  That part has only letters, digits, `-` and `_`.
+- Any other link is read or refused, without a panic or an endless loop. It's only read if its code
+  unpacks to a web address and its check matches.
+- The host that's found in a web address is all that stands between the scheme and the port or path,
+  in small letters. It has no user name, escape or character outside ASCII.
+- The page reads a link with the same function as `follow`, so all that's proved of unpacking holds
+  for it too. Its code requests only the model, with no headers or body, and never leaves the page.
 
-The main claims are on `pack` and `unpack` in src/codec.stet, and on the commands in src/main.stet.
-`stet prove --list-claims` lists them all. The proofs stop at reading the command line and the
-input, and at printing. They assume that the standard library does what it says, and that memory
-doesn't run out, or the stack, on which the matcher goes up to 64 calls deep. A forged model can
-make a short code use a great deal of memory, so only use a model that you trust.
+The main claims are on `pack` and `unpack` in src/codec.stet, in src/links.stet and
+src/web_address.stet, on the commands in src/main.stet, and at the top of site/src/app.stet. `stet
+prove --list-claims` lists them all. The proofs stop at reading the command line and the input, at
+printing, and at what the page draws. They're about the source, so the JavaScript that's made from
+it is only tested. They assume that the standard library does what it says, and that memory doesn't
+run out, or the stack, on which the matcher goes up to 64 calls deep. A forged model can make a
+short code use a great deal of memory, so only use a model that you trust.
 
 **Checked as it runs:** that what training learns names only pieces and contexts that exist, and
 that its words fit. Training isn't proved to finish, or not to panic. If it panics, nothing is
@@ -89,6 +143,11 @@ saved.
 - That the odds are the ones that the model's file gives. The proofs hold for any odds.
 - That training shortens codes, and that a model is saved whole or not at all.
 - The rest of the command line: options, lines, what's printed, `explain` and exit codes.
+- That no web address is refused, that the check is the CRC-32 modulo 62, and that just what's up to
+  a link's first `#` is ignored.
+- The rest of the page: loading the model, taking the link from its address or its field, what it
+  shows, and where Open leads. Those tests run in a simulated browser, at the top of a site, so they
+  don't cover its layout or its being in a folder.
 
 ## The code
 | In src/ | Job |
@@ -98,5 +157,8 @@ saved.
 | division | the cheapest division |
 | coder, alphabet, codec | arithmetic coding in any base, and packing and unpacking |
 | repeats, survey, vocabulary, fitting, training | learning words and odds within a size |
+| web_address, links | what a link may hold, and making and reading one |
 | main, explanation | the commands |
 | exact_codec, exact_coder, code_length, numerals, proofs/ | what the claims mean, and their lemmas; none of it is built |
+
+site/ is the page. It's built from the modules on package.stet's `shared` lines too.
