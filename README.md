@@ -118,7 +118,8 @@ half a minute on 90,000.
 - The host that's found in a web address is all that stands between the scheme and the port or path,
   in small letters. It has no user name, escape or character outside ASCII.
 - The page reads a link with the same function as `follow`, so all that's proved of unpacking holds
-  for it too. Its code requests only the model, with no headers or body, and never leaves the page.
+  for it too. Its code requests only the model, with no headers or body, and never goes
+  anywhere by itself.
 
 The main claims are on `pack` and `unpack` in src/codec.stet, in src/links.stet and
 src/web_address.stet, on the commands in src/main.stet, and at the top of site/src/app.stet. `stet
