@@ -1,13 +1,11 @@
 # Notes
 
 ## Open questions
-- **Which characters are spaces and controls in a web address?** Taken as Unicode's: all of its white
-  space, such as the no-break space, and U+0000 to U+001F and U+007F to U+009F. Other invisible
-  characters, such as the marks that set the direction of text, are allowed after the host.
-- **Which hosts are valid?** Taken as a name of letters, digits, `-` and `_` between dots, a full
-  IPv4 address, or an IPv6 address in brackets. `127.1`, `0x7f.0.0.1`, `%61.example` and `web.1` are
-  refused, since a browser would change or refuse them. What follows `xn--` isn't checked, so a
-  browser may still refuse that. Allowing more later would spoil no printed link, but less would.
+- **What does a character mean when the alphabet allows two readings?** A character of the alphabet
+  is taken as itself, or printed codes would change (rules 1 and 7). So `qr` can't forgive O for 0,
+  `url` and `ascii` forgive only spaces and tabs, and a space counts in an alphabet that has one. Any
+  other letter is taken for its other case before it's taken for a digit: in `qr`, `o` is O and not
+  0, so that a code can be typed all in small letters.
 
 ## Rules that must always hold
 1. My address comes back exactly, with its capitals, its parameter order and the spelling of its escapes.
@@ -23,6 +21,9 @@
    is the one that Open leads to. It never goes there by itself.
 10. The page reads just the links that `follow` reads, and what's proved of unpacking is true of it.
 11. The page loads nothing from other sites, and sends the code and the address nowhere.
+12. In the `typed` alphabet, my code gives the same address with any mix of these slips: small
+    letters, stray spaces and tabs, O for 0, and I or L for 1.
+13. Only `unpack` forgives slips. `follow` and the page take a link's code exactly as it's written.
 
 ## Other rules
 - `train` never replaces a file, since printed codes may depend on the model that's there.
@@ -36,12 +37,20 @@
 - An empty line is the empty address, so output lines match input lines. Its code may be empty.
 - `train`, `pack`, `explain` and `link` refuse an option that they don't know. `unpack` takes it for
   a code, and `follow` for a link.
-- Capitals matter in a code, in every alphabet.
+- `unpack` doesn't forgive a digit typed for a letter, or any white space but spaces and tabs.
+- `unpack` takes a line of nothing but stray spaces and tabs for the empty code. The position that it
+  gives for a foreign character is in what was typed, counting spaces and tabs.
 - `unpack` stops at the first code that it can't read, after printing the addresses before it.
   `follow` does the same with links, and `link` with addresses that aren't web addresses.
 - Models are trusted, and links aren't. A plain code has no check.
 - A link is the page's address as it was given, `#`, the code in the `url` alphabet, and a check
   character: the address's CRC-32 modulo 62, counted from zero through 0-9, A-Z and a-z.
+- The spaces and controls that a web address can't have are Unicode's: all of its white space, such
+  as the no-break space, and U+0000 to U+001F and U+007F to U+009F. Other invisible characters, such
+  as the marks that set the direction of text, are allowed after the host.
+- A valid host is a name of letters, digits, `-` and `_` between dots, a full IPv4 address, or an
+  IPv6 address in brackets. `127.1`, `0x7f.0.0.1`, `%61.example` and `web.1` are refused, since a
+  browser would change or refuse them. What follows `xn--` isn't checked.
 - A port is at most five digits and at most 65535. A colon with no digits after it is allowed.
 - Neither `follow` nor the page undoes percent escapes in a link, and only the page's field ignores
   spaces around one.
