@@ -9,6 +9,7 @@ import ./explanation
 import ./links { Page }
 import ./model { Model }
 import ./model_file
+import ./slips
 import ./training { ModelSize }
 import ./web_address
 
@@ -120,7 +121,7 @@ fn unpack(codes: [cli.AnyText], coding: Coding) {
   var number = 0
   answer_each(codes.map(code => code.text()), code => {
     number += 1
-    codec.unpack(trained, letters, code) catch e {
+    slips.unpack(trained, letters, code) catch e {
       fail Failure.bad_code(match e {
         ForeignCharacter(foreign) =>
           "character {foreign.at + 1} of code {number} isn't in the alphabet"

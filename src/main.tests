@@ -114,7 +114,7 @@ test "unpack stops at a code that it can't read" with scenarios {
       stdout: "a.example\n",
     }
 
-    expect run_command("unpack --model m --alphabet typed Ab")
+    expect run_command("unpack --model m --alphabet typed Au")
       == failure(1, "character 2 of code 1 isn't in the alphabet")
     expect run_command("unpack --model m {code.trim()}0")
       == failure(1, "code 1 is mistyped, or was made with another model or alphabet")
@@ -245,6 +245,77 @@ test "of two runs that save to one name, just one does" with scenarios {
 
 test "whatever fails, the model is saved whole or not at all" with scenarios {
   with_samples(() => check_all_or_nothing("train samples --out m --max-bytes 20"))
+}
+
+const card_samples = """
+  https://maps.example/place/Rose+Barn/@51.38,-2.35
+  https://maps.example/place/Town+Hall/@51.45,-2.59
+  https://gifts.example/list/4417?from=card
+  https://gifts.example/list/9082?from=card
+  """
+
+fn with_card_model(scene: fn()) {
+  with_samples(() => {
+    trained = run_command("train - --out m", input: card_samples)
+    expect trained.exit_code == 0 and trained.stdout == ""
+    scene()
+  })
+}
+
+// The line that's printed for a gift list's address.
+fn gift_line(list: Int) -> Text { "https://gifts.example/list/{list}?from=card\n" }
+
+const unpack_typed = "unpack --model m --alphabet typed"
+
+test "unpack forgives slips in operands, with no warning" with scenarios {
+  with_card_model(() => {
+    expect run_command("{unpack_typed} dvbd4ba ' hv4r RBWE 2msm 1B4Z p2dk r '") == CommandResult {
+      stdout: "{gift_line(2750)}https://maps.example/place/Rose+Barn/@51.38,-2.35\n",
+    }
+
+    expect run_command("unpack --model m 'j29 v:b' 'j29b*m'")
+      == CommandResult { stdout: gift_line(2750) + gift_line(88) }
+    expect run_command("unpack --model m --alphabet digits '432 96l 595' '432 96O o94'")
+      == CommandResult { stdout: gift_line(1306) + gift_line(88) }
+    expect run_command("unpack --model m --characters acgt 'CGTGT CCGTC ATGCT'")
+      == CommandResult { stdout: gift_line(2750) }
+  })
+}
+
+test "unpack forgives slips in lines, and takes stray spaces for the empty code" with scenarios {
+  with_card_model(() => {
+    line = gift_line(9486)
+    expect run_command(unpack_typed, input: "DVCOIL\r\n\tdvc oil \n  \nDVC011\n")
+      == CommandResult { stdout: "{line}{line}\n{line}" }
+    expect run_command("{unpack_typed} ' \t'", input: "DVC011\n") == CommandResult { stdout: "\n" }
+  })
+}
+
+test "a foreign character's position counts the spaces and tabs before it" with scenarios {
+  with_card_model(() => {
+    stopped = CommandResult {
+      ..failure(1, "character 8 of code 2 isn't in the alphabet"),
+      stdout: gift_line(88),
+    }
+
+    expect run_command("{unpack_typed} 'dvb 7gb' ' dvb d4-ba' DVBD4BA") == stopped
+    for foreign in ["u", "\r", "\u{a0}", "ı"] {
+      expect run_command(unpack_typed, input: "dvb 7gb\n\tdvb d4{foreign}ba\nDVBD4BA\n") == stopped
+    }
+  })
+}
+
+test "a space that's in the alphabet is part of the code, even at either end" with scenarios {
+  with_empty_model(() => {
+    options = "--model m --characters 'a '"
+    input = "a.example/1\nb.example/2\n/3\n4\n~5\n"
+    codes = run_command("pack {options}", input: input).stdout
+    expect codes.lines().any(code => code.starts_with(" "))
+    expect codes.lines().any(code => code.ends_with(" "))
+    for typed in [codes, codes.replace("a", "\tA")] {
+      expect run_command("unpack {options}", input: typed) == CommandResult { stdout: input }
+    }
+  })
 }
 
 const wedding_samples = """

@@ -2,6 +2,14 @@
 must not panic
 
 import ./alphabet { Alphabet, ForeignCharacter }
+import ./codec
+import ./coder { Unreadable }
+import ./model { Model }
+
+pub fn unpack(model: Model, letters: Alphabet, typed: [u8]) -> List<u8>
+    fails ForeignCharacter | Unreadable {
+  codec.unpack(model, letters, correct(letters, typed))
+}
 
 // The digit that people mistake for this letter.
 table lookalike(letter: u8) -> u8? {
@@ -21,7 +29,7 @@ fn meant_by(letters: Alphabet, c: u8) -> u8? {
 }
 
 // The code that was meant. A failure's offset is in what was typed.
-pub fn correct(letters: Alphabet, typed: [u8]) -> List<u8> fails ForeignCharacter {
+fn correct(letters: Alphabet, typed: [u8]) -> List<u8> fails ForeignCharacter {
   var code = List<u8>()
   for at, c in typed {
     if meant_by(letters, c) is some(meant) {
