@@ -426,6 +426,20 @@ test "follow stops at a link that it can't read" with scenarios {
   })
 }
 
+test "follow forgives none of the slips that unpack does" with scenarios {
+  with_card_model(() => {
+    command = "follow --model m https://w.example/#RjRI84m"
+    expect run_command("{command} https://w.example/#RjQHK6q")
+      == CommandResult { stdout: gift_line(2750) + gift_line(1306) }
+    for bad in ["RjQ HK6q", "RjQ\tHK6q", "RjQHK6q ", "rjqhk6q", "RJQHK6Q"] {
+      expect run_command("{command} 'https://w.example/#{bad}'") == CommandResult {
+        ..failure(1, "link 2 is mistyped or cut short, or was made with another model"),
+        stdout: gift_line(2750),
+      }
+    }
+  })
+}
+
 test "a link that starts with a dash is still a link" with scenarios {
   with_wedding_model(() => {
     expect run_command("follow --model m -m#a6SACB-tFOKZP -- --model#a6SACB-tFOKZP")

@@ -178,6 +178,17 @@ test "a bad link stays in the field, to be corrected" {
   }
 }
 
+test "the field forgives none of the slips that unpack does" {
+  good = fragment_for(registry)
+  for bad in ["{good[..4]} {good[4..]}", "{good[..4]}\t{good[4..]}", good.lower_ascii()] {
+    tab = open_tab("/")
+    tab.paste(field, bad)
+    tab.click("Show the address")
+    expect_no_offer(tab, welcome)
+    expect tab.has_text(css("form"), "can't be read")
+  }
+}
+
 test "what was typed goes when the link changes" {
   tab = open_tab("/#a")
   tab.type(field, "b")
