@@ -64,6 +64,11 @@ pub fn follow(model: Model, link: [u8]) -> WebAddress fails BadLink {
       and given[given.size - 1] == check_of(result.href)
   }
 
+  // Nothing is skipped, such as a space.
+  claim if succeeds {
+    every c in fragment_of(link) { letters.characters.has(c) }
+  }
+
   fragment = fragment_of(link)
   check = fragment.last() else fail :unreadable
   bytes = codec.unpack(model, letters, fragment[..fragment.size - 1]) catch _ { fail :unreadable }
