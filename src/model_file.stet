@@ -99,6 +99,7 @@ fn read_body(body: [u8]) -> Learned {
   var learned = Learned { words: read_words(edit input) }
   symbol_count = lexicon.first_word_symbol + learned.words.size
   for done, tier in Tier.all {
+    // What's been read so far is a sound model by itself.
     invariant learned.is_sound() and symbol_count == lexicon.first_word_symbol + learned.words.size
     invariant every later in done..3 { learned.rows[later].size == 0 }
 
