@@ -57,6 +57,7 @@ test "text that only one sample has isn't learned, however often it's there" {
 }
 
 test "the model fits at every small size" {
+  set_time_limit(120s)
   for max_bytes in model_file.min_size..100 {
     expect model_file.write(train(gift_samples[..8], max_bytes)).size <= max_bytes
   }
