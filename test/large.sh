@@ -31,6 +31,12 @@ round_trip digits
 awk 'BEGIN { srand(3); for (i = 0; i < 1000000; i++) printf "%c", 14 + int(rand() * 242); print "" }' > noise
 round_trip noise
 
+# Its code still reads when it's typed with every kind of slip.
+tab=$(printf '\t')
+"$PROGRAM" pack --model model --alphabet typed < noise | tr 'A-Z01' 'a-zOl' | sed "s/..../& $tab/g" > typed
+"$PROGRAM" unpack --model model --alphabet typed < typed > back
+cmp back noise
+
 # A long code that nobody packed is refused.
 code=0
 "$PROGRAM" unpack --model model --alphabet digits < digits > back 2> error || code=$?
