@@ -19,7 +19,8 @@
 8. Every link that `link` prints gives back exactly my address, both by `follow` and on the page.
 9. Whatever the link, the page never offers anything but a web address, and the host that it shows
    is the one that Open leads to. It never goes there by itself.
-10. The page reads just the links that `follow` reads, and what's proved of unpacking is true of it.
+10. The page reads just the links that `follow` reads, and what's proved of unpacking a code as it's
+    written is true of it.
 11. The page loads nothing from other sites, and sends the code and the address nowhere.
 12. In the `typed` alphabet, my code gives the same address with any mix of these slips: small
     letters, stray spaces and tabs, O for 0, and I or L for 1.
@@ -36,10 +37,9 @@
   those in an address, give it as an operand.
 - An empty line is the empty address, so output lines match input lines. Its code may be empty.
 - `train`, `pack`, `explain` and `link` refuse an option that they don't know. `unpack` takes it for
-  a code, and `follow` for a link.
+  a code, and `follow` for a link. So in `qr`, a stray `-q` is the code `-Q`, and may give an address.
 - `unpack` doesn't forgive a digit typed for a letter, or any white space but spaces and tabs.
-- `unpack` takes a line of nothing but stray spaces and tabs for the empty code. The position that it
-  gives for a foreign character is in what was typed, counting spaces and tabs.
+- `unpack` takes a line or an operand of nothing but stray spaces and tabs for the empty code.
 - `unpack` stops at the first code that it can't read, after printing the addresses before it.
   `follow` does the same with links, and `link` with addresses that aren't web addresses.
 - Models are trusted, and links aren't. A plain code has no check.

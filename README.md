@@ -99,9 +99,37 @@ wrong character, and 59% of those that had lost their last. The rest read as som
 Packing an address takes about 30 microseconds. Training takes half a second on 400 samples, and
 half a minute on 90,000.
 
+## Typing a code
+`unpack` forgives these slips, in any mix, with no option and no warning:
+- A small ASCII letter for its capital, or a capital for its small letter.
+- Stray spaces and tabs before, inside or after the code. It's still one line or one operand, so put
+  it in quotes.
+- O for 0, and I or L for 1, whether small or capital.
+
+For example:
+
+    $ shortlink unpack --model my.model --alphabet typed 'jeve xvqw x3yy yvd4'
+    https://www.amazon.com/wedding/registry/2XK7Q9ZL4MB1T
+
+**A character that's in the alphabet always stands for itself,** so choose `typed` for a code that
+people will copy by hand. Any other letter is taken for its other case if the alphabet has that, and
+only then for a digit.
+
+| Alphabet | Spaces and tabs | The wrong case | O for 0, and I or L for 1 |
+|-|-|-|-|
+| `typed` | forgiven | forgiven | forgiven |
+| `digits` | forgiven | it has no letters | forgiven |
+| `qr` | forgiven | forgiven | read as letters |
+| `url`, `ascii` | forgiven | read as typed | read as letters |
+
+The same goes for `--characters`, so if your alphabet has a space, every space is part of the code.
+Any other character is refused, with its position in what you typed. `follow` and the page forgive
+none of these slips in a link's code.
+
 ## What's proved, checked and tested
 **Proved,** for every model, every alphabet and every address of up to a terabyte, whatever its bytes:
 - Packing gives a code, and unpacking that with the same model and alphabet gives exactly the address.
+- In the `typed` alphabet, so does that code with any mix of the slips above.
 - The code has only characters of the alphabet. Each command uses the alphabet that its options name.
 - The code is that of a cheapest division. No other way to cut the address into matching pieces
   costs less. Costs come from the odds that the code is written with, in 65,536ths of a bit.
@@ -114,14 +142,15 @@ half a minute on 90,000.
 - A link that's been made gives back exactly its address, and so does the part after its `#` alone.
   That part has only letters, digits, `-` and `_`.
 - Any other link is read or refused, without a panic or an endless loop. It's only read if its code
-  unpacks to a web address and its check matches.
+  unpacks to a web address exactly as it's written, with no space or other foreign character, and
+  its check matches.
 - The host that's found in a web address is all that stands between the scheme and the port or path,
   in small letters. It has no user name, escape or character outside ASCII.
 - The page reads a link with the same function as `follow`, so all that's proved of unpacking holds
-  for it too. Its code requests only the model, with no headers or body, and never goes
-  anywhere by itself.
+  for it too, apart from forgiving slips. Its code requests only the model, with no headers or body,
+  and never goes anywhere by itself.
 
-The main claims are on `pack` and `unpack` in src/codec.stet, in src/links.stet and
+The main claims are on `pack` and `unpack` in src/codec.stet, in src/slips.stet, src/links.stet and
 src/web_address.stet, on the commands in src/main.stet, and at the top of site/src/app.stet. `stet
 prove --list-claims` lists them all. The proofs stop at reading the command line and the input, at
 printing, and at what the page draws. They're about the source, so the JavaScript that's made from
@@ -138,6 +167,8 @@ saved.
   src/format.tests pins this one: 189 codes, the built-in pieces, each byte's context, the odds and
   the coder's digits.
 - That each preset has the characters in the table above.
+- Which slips are forgiven in alphabets other than `typed`, and that any other character is refused
+  at its position.
 - That a cost is within 2 of those 65,536ths of the true logarithm, for each symbol or open slot.
   So a division that's cheaper by less than the rounding may lose.
 - That damage changes a model's checksum, and that a model reads back as it was written.
@@ -157,6 +188,7 @@ saved.
 | model, cost, model_file | each piece's odds in each context, and the file that holds them |
 | division | the cheapest division |
 | coder, alphabet, codec | arithmetic coding in any base, and packing and unpacking |
+| slips | unpacking a code that's been typed by hand |
 | repeats, survey, vocabulary, fitting, training | learning words and odds within a size |
 | web_address, links | what a link may hold, and making and reading one |
 | main, explanation | the commands |
