@@ -129,34 +129,41 @@ none of these slips in a link's code.
 ## What's proved, checked and tested
 **Proved,** for every model, every alphabet and every address of up to a terabyte, whatever its bytes:
 - Packing gives a code, and unpacking that with the same model and alphabet gives exactly the address.
-- In the `typed` alphabet, so does that code with any mix of the slips above.
+- In the `typed` alphabet, it still does if the code has any mix of the slips above.
 - The code has only characters of the alphabet. Each command uses the alphabet that its options name.
-- The code is that of a cheapest division. No other way to cut the address into matching pieces
-  costs less. Costs come from the odds that the code is written with, in 65,536ths of a bit.
+- No other way to divide the address into the model's pieces costs less than the one that's packed.
+  A piece's cost is the bits that it takes in the code, counted in 65,536ths of a bit.
 - The code is no longer than its exact cost in bits, rounded up to a whole character, if 0.0004 bits
   are allowed for each piece and for the end.
-- `unpack` reads the code of any division, so a change to the search can't spoil a printed code.
-- Any other code is read or refused, without a panic or an endless loop.
-- So is any model's file. One whose checksum is wrong is refused, and one that's accepted works.
+- Unpacking works however the address was divided, so a change to the search can't spoil a printed
+  code.
+- Any code, link or model's file is either read or refused, without a panic or an endless loop. A
+  mistyped code or link may still be read, as some other address.
+- A model whose checksum is wrong is refused, and one that's accepted works.
 - Only `train` writes a file. It never replaces one, and writes no more bytes than you asked.
 - A link that's been made gives back exactly its address, and so does the part after its `#` alone.
   That part has only letters, digits, `-` and `_`.
-- Any other link is read or refused, without a panic or an endless loop. It's only read if its code
-  unpacks to a web address exactly as it's written, with no space or other foreign character, and
-  its check matches.
+- A link is only read if it holds a web address and its check matches. Its code is taken exactly as
+  it's written, so one with a space in it is refused.
 - The host that's found in a web address is all that stands between the scheme and the port or path,
   in small letters. It has no user name, escape or character outside ASCII.
-- The page reads a link with the same function as `follow`, so all that's proved of unpacking holds
-  for it too, apart from forgiving slips. Its code requests only the model, with no headers or body,
-  and never goes anywhere by itself.
+- The page's function for reading a link accepts the same links as `follow`, and finds the same
+  address in each.
+- The page's own code requests only the model, with no headers or body, and never leaves the page.
+
+**The proofs cover the functions that do the work, and not what goes into or comes out of them.** So
+it's only tested that each command hands them just what you gave it and prints their answer, and
+that the page shows the host that was found and points Open at that address. Nor do the proofs cover
+a request made by something that the page draws, such as an image. It draws no such thing today.
+
+The proofs are about the source, so the page's JavaScript is only tested, and Stet's pages are still
+experimental. The proofs also assume that the standard library does what it says, and that the
+program doesn't run out of memory or stack (it recurses up to 64 calls deep). A forged model can make
+a short code use a great deal of memory, so only use a model that you trust.
 
 The main claims are on `pack` and `unpack` in src/codec.stet, in src/slips.stet, src/links.stet and
-src/web_address.stet, on the commands in src/main.stet, and at the top of site/src/app.stet. `stet
-prove --list-claims` lists them all. The proofs stop at reading the command line and the input, at
-printing, and at what the page draws. They're about the source, so the JavaScript that's made from
-it is only tested. They assume that the standard library does what it says, and that memory doesn't
-run out, or the stack, on which the matcher goes up to 64 calls deep. A forged model can make a
-short code use a great deal of memory, so only use a model that you trust.
+src/web_address.stet, on the commands in src/main.stet, and in site/src/app.stet. `stet prove
+--list-claims` lists them all.
 
 **Checked as it runs:** that what training learns names only pieces and contexts that exist, and
 that its words fit. Training isn't proved to finish, or not to panic. If it panics, nothing is
