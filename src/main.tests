@@ -447,3 +447,43 @@ test "a link that starts with a dash is still a link" with scenarios {
     expect run_command("follow --model m --alphabet").exit_code == 1
   })
 }
+
+test "a sample that's repeated with a space after it keeps its secret" with scenarios {
+  private = "https://a.example/list?secret=Zq8Kd02mXw7Lp4Tn"
+  with_samples(() => {
+    input = "{card_samples}\n{private}\n{private} \n"
+    expect run_command("train - --out m", input: input).exit_code == 0
+    expect not (read_file_bytes("m") else panic("train saved it")).contains("Zq8Kd02mXw7Lp4Tn")
+  })
+}
+
+test "train ignores spaces and tabs at the ends of a line, and pack keeps them" with scenarios {
+  padded = [
+    "  https://maps.example/place/Rose+Barn/@51.38,-2.35\n",
+    "https://maps.example/place/Town+Hall/@51.45,-2.59 \t\r\n",
+    " \t \n",
+    "\thttps://gifts.example/list/4417?from=card\n",
+    "https://gifts.example/list/9082?from=card\n",
+    "https://gifts.example/list/9082?from=card \n",
+  ]
+
+  addresses = [
+    "https://gifts.example/list/2750?from=card\n",
+    "https://gifts.example/list/2750?from=card \n",
+    "https://maps.example/place/Rose+Barn/@51.38,-2.35\n",
+  ]
+
+  with_samples(() => {
+    trained = run_command("train - --out m", input: padded.join(""))
+    expect trained.exit_code == 0 and trained.stdout == ""
+    expect run_command("pack --model m", input: addresses.join(""))
+      == CommandResult { stdout: "J29V:B\nJ29V:CWW5\nON$KZDVOGNRO499G8LM\n" }
+  })
+}
+
+test "a line of spaces and tabs isn't a sample" with scenarios {
+  with_samples(() => {
+    expect run_command("train - --out m", input: " \n\t \n")
+      == failure(2, "there are no sample addresses")
+  })
+}
