@@ -56,7 +56,17 @@ Coding is cli.Cli {
 
 type Failure = bad_code(Text) | bad_setup(Text)
 
+// Whether there's some text, with no space or tab at either end.
+spec fn is_bare(sample: [u8]) -> Bool {
+  sample.size > 0 and sample[0] is not ' ' | '\t' and sample[sample.size - 1] is not ' ' | '\t'
+}
+
 fn train(source: Path?, out: Path, max_bytes: ModelSize) {
+  // A stray space would make two samples of one, and the model would then hold all of its text.
+  claim before training.train(listed, _) {
+    every sample in listed { is_bare(sample) }
+  }
+
   var samples = List<List<u8>>()
   io.reader_or_stdin(source).each_line(line => if not line.is_empty() { samples.push(copy line) })
   if samples.is_empty() { fail Failure.bad_setup("there are no sample addresses") }

@@ -487,3 +487,30 @@ test "a line of spaces and tabs isn't a sample" with scenarios {
       == failure(2, "there are no sample addresses")
   })
 }
+
+type Blank = space | tab
+
+// A line with one of the card samples or none, and what's around that.
+type PaddedLine { before: List<Blank>, sample: SampleIndex?, after: List<Blank>, has_cr: Bool }
+type SampleIndex = Int where 0 <= it < 4
+
+fn blank_text(blanks: [Blank]) -> Text {
+  blanks.map(blank => if blank is :space { " " } else { "\t" }).join("")
+}
+
+test "spaces and tabs around the samples never change the model" (lines: List<PaddedLine>)
+    with scenarios {
+  var padded = "", plain = Set<Text>()
+  for line in lines {
+    sample = if line.sample is some(index) { copy card_samples.lines()[index] } else { "" }
+    ending = if line.has_cr { "\r\n" } else { "\n" }
+    padded.add("{blank_text(line.before)}{sample}{blank_text(line.after)}{ending}")
+    plain.add(sample)
+  }
+
+  with_samples(() => {
+    expect run_command("train - --out m", input: padded)
+      == run_command("train - --out n", input: plain.keys().join("\n"))
+    expect read_file_bytes("m") == read_file_bytes("n")
+  })
+}
