@@ -25,17 +25,20 @@
 12. In the `typed` alphabet, my code gives the same address with any mix of these slips: small
     letters, stray spaces and tabs, O for 0, and I or L for 1.
 13. Only `unpack` forgives slips. `follow` and the page take a link's code exactly as it's written.
+14. Spaces and tabs around my samples never change the model.
 
 ## Other rules
 - `train` never replaces a file, since printed codes may depend on the model that's there.
-- `train` skips empty lines, counts a repeated sample once, ignores the samples' order, and refuses
-  to run with none. A sample file of `-` is standard input. A model may be given from 12 to
-  65,536 bytes.
+- `train` ignores the samples' order, and refuses to run with none. A sample file of `-` is standard
+  input. A model may be given from 12 to 65,536 bytes.
+- `train` trims only spaces and tabs. Other white space is part of the sample, and so is a CR that
+  isn't part of a line's ending, as when a space comes after it.
 - An address is any bytes, up to a terabyte. It isn't checked or tidied, and `unpack` prints it
   as it is.
 - On standard input, LF or CR LF ends a line, and a byte-order mark at the start is dropped. To keep
   those in an address, give it as an operand.
-- An empty line is the empty address, so output lines match input lines. Its code may be empty.
+- Except in `train`, an empty line is the empty address, so output lines match input lines. Its code
+  may be empty.
 - `train`, `pack`, `explain` and `link` refuse an option that they don't know. `unpack` takes it for
   a code, and `follow` for a link. So in `qr`, a stray `-q` is the code `-Q`, and may give an address.
 - `unpack` doesn't forgive a digit typed for a letter, or any white space but spaces and tabs.

@@ -34,6 +34,14 @@ With no operands, `pack`, `unpack`, `link` and `follow` read lines from standard
 before an address or a code that starts with a dash. The exit code is 1 for a code or a link that
 can't be read, and 2 for any other mistake.
 
+## Samples
+`train` reads one sample from each line. It ignores spaces and tabs at both ends of a line, skips a
+line that has nothing else, and counts a repeated sample once. The other commands keep an address's
+spaces and tabs.
+
+**Any other two spellings of one address count as two samples,** such as with `http` and `https`, or
+with and without a last `/`. What they share can go into the model, even if it's a secret.
+
 ## From samples to a QR code
 1. **Train a model** on a file of addresses like yours, one on each line. samples/training.txt will
    do for a start. The model will be public, so leave out anything private.
@@ -141,6 +149,7 @@ none of these slips in a link's code.
   mistyped code or link may still be read, as some other address.
 - A model whose checksum is wrong is refused, and one that's accepted works.
 - Only `train` writes a file. It never replaces one, and writes no more bytes than you asked.
+- No sample that `train` learns from is empty, or has a space or a tab at either end.
 - A link that's been made gives back exactly its address, and so does the part after its `#` alone.
   That part has only letters, digits, `-` and `_`.
 - A link is only read if it holds a web address and its check matches. Its code is taken exactly as
@@ -180,6 +189,7 @@ saved.
   So a division that's cheaper by less than the rounding may lose.
 - That damage changes a model's checksum, and that a model reads back as it was written.
 - That the odds are the ones that the model's file gives. The proofs hold for any odds.
+- That spaces and tabs around the samples don't change the model, and that a repeat counts once.
 - That training shortens codes, and that a model is saved whole or not at all.
 - The rest of the command line: options, lines, what's printed, `explain` and exit codes.
 - That no web address is refused, that the check is the CRC-32 modulo 62, and that just what's up to

@@ -56,6 +56,8 @@ Coding is cli.Cli {
 
 type Failure = bad_code(Text) | bad_setup(Text)
 
+const blanks = ascii_set(" \t")
+
 // Whether there's some text, with no space or tab at either end.
 spec fn is_bare(sample: [u8]) -> Bool {
   sample.size > 0 and sample[0] is not ' ' | '\t' and sample[sample.size - 1] is not ' ' | '\t'
@@ -68,7 +70,11 @@ fn train(source: Path?, out: Path, max_bytes: ModelSize) {
   }
 
   var samples = List<List<u8>>()
-  io.reader_or_stdin(source).each_line(line => if not line.is_empty() { samples.push(copy line) })
+  io.reader_or_stdin(source).each_line(line => {
+    sample = line.trim_chars(blanks)
+    if not sample.is_empty() { samples.push(copy sample) }
+  })
+
   if samples.is_empty() { fail Failure.bad_setup("there are no sample addresses") }
 
   learned = training.train(samples, max_bytes)
