@@ -514,3 +514,35 @@ test "spaces and tabs around the samples never change the model" (lines: List<Pa
     expect read_file_bytes("m") == read_file_bytes("n")
   })
 }
+
+fn unknown_option(name: Str) -> CommandResult { failure(2, "unknown option {name} (see --help)") }
+
+test "unpack refuses an unknown option as pack does, and prints no address" with scenarios {
+  option = each("--quiet", "-q", "-c")
+  with_card_model(() => {
+    expect run_command("pack --model m {option}") == unknown_option(option)
+    expect run_command("unpack --model m {option} J29V:B") == unknown_option(option)
+    expect run_command("unpack --model m J29V:B {option}") == unknown_option(option)
+  })
+}
+
+const saved_model: [u8] = embed "../samples/wedding.model"
+
+test "an option isn't unpacked, even where its capitals would be a code" with scenarios {
+  option = each("--quiet", "-q")
+  with_samples(() => {
+    write_file("m", saved_model)
+    expect run_command("unpack --model m -- {option}").stdout.starts_with("https://www.waze.com/")
+    expect run_command("unpack --model m {option} PH4187DPH58TH4") == unknown_option(option)
+  })
+}
+
+test "a code with a dash first may have slips only after -- or on standard input" with scenarios {
+  command = "unpack --model m --characters ABC-DEFGH"
+  with_card_model(() => {
+    expect run_command("{command} -HAEEGFGD -- '-haef bed-c'")
+      == CommandResult { stdout: gift_line(88) + gift_line(2750) }
+    expect run_command(command, input: "-haee gfgd\n") == CommandResult { stdout: gift_line(88) }
+    expect run_command("{command} '-HAEE GFGD' -- -HAEEGFGD") == unknown_option("-HAEE GFGD")
+  })
+}
