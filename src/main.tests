@@ -546,3 +546,42 @@ test "a code with a dash first may have slips only after -- or on standard input
     expect run_command("{command} '-HAEE GFGD' -- -HAEEGFGD") == unknown_option("-HAEE GFGD")
   })
 }
+
+// Between them, these are in each alphabet, a slip in it, and foreign to it. None spells an option
+// that exists.
+const keys = ["-", "Q", "q", "m", "0", "O", " ", "=", "é"]
+
+type Key = Int where 0 <= it < keys.size
+type Word { has_dash: Bool, first: Key, rest: List<Key> }
+
+fn Word.text(self) -> Text {
+  letters = ([@first] + @rest.first_items(3)).map(key => keys[key]).join("")
+  if @has_dash { "-{letters}" } else { letters }
+}
+
+fn quoted(words: [Text]) -> Text { words.map(word => "'{word}'").join(" ") }
+
+test "unpack refuses just the operands before -- that have a dash first and aren't exact" (
+  choice: Choice,
+  before: List<Word>,
+  after: List<Word>?,
+) with scenarios {
+  early = before.first_items(3).map(word => word.text())
+  late = (after else []).first_items(3).map(word => word.text())
+  if early.any(word => word == "--") { return }  // That's the divider, and not an operand.
+
+  divider = if after is none { "" } else { "--" }
+  option = early.first_where(word => {
+    word.starts_with("-") and not word.bytes.all(c => choice.allowed().has(c))
+  })
+
+  command = "unpack --model m {choice.option()}"
+  with_empty_model(() => {
+    result = run_command("{command} {quoted(early)} {divider} {quoted(late)}")
+    if option is some(name) {
+      expect result == unknown_option(name)
+    } else {
+      expect result == run_command(command, input: (early + late).map(word => "{word}\n").join(""))
+    }
+  })
+}
