@@ -39,8 +39,10 @@
   those in an address, give it as an operand.
 - Except in `train`, an empty line is the empty address, so output lines match input lines. Its code
   may be empty.
-- `train`, `pack`, `explain` and `link` refuse an option that they don't know. `unpack` takes it for
-  a code, and `follow` for a link. So in `qr`, a stray `-q` is the code `-Q`, and may give an address.
+- `train`, `pack`, `explain` and `link` refuse an option that they don't know. `follow` takes it for
+  a link.
+- `unpack` names only its first unknown option, and gives all of it, with any value after `=`. A lone
+  `-` or a word such as `-3` is an unknown option too, unless it's wholly in the alphabet.
 - `unpack` doesn't forgive a digit typed for a letter, or any white space but spaces and tabs.
 - `unpack` takes a line or an operand of nothing but stray spaces and tabs for the empty code.
 - `unpack` stops at the first code that it can't read, after printing the addresses before it.

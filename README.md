@@ -34,6 +34,11 @@ With no operands, `pack`, `unpack`, `link` and `follow` read lines from standard
 before an address or a code that starts with a dash. The exit code is 1 for a code or a link that
 can't be read, and 2 for any other mistake.
 
+Before any `--`, `unpack` takes an operand that starts with a dash for a code only if every one of
+its characters is in the alphabet, with no slip forgiven. Otherwise it names the unknown option, and
+prints no address. **An unknown option that's spelled wholly in the alphabet is still taken for a
+code,** and may give an address, as `-Q` does in `qr`. In `url` and `ascii`, that's most options.
+
 ## Samples
 `train` reads one sample from each line. It ignores spaces and tabs at both ends of a line, skips a
 line that has nothing else, and counts a repeated sample once. The other commands keep an address's
@@ -131,8 +136,9 @@ only then for a digit.
 | `url`, `ascii` | forgiven | read as typed | read as letters |
 
 The same goes for `--characters`, so if your alphabet has a space, every space is part of the code.
-Any other character is refused, with its position in what you typed. `follow` and the page forgive
-none of these slips in a link's code.
+Any other character is refused, with its position in what you typed. A code that starts with a dash
+has its slips forgiven only after `--` or on standard input. `follow` and the page forgive none of
+these slips in a link's code.
 
 ## What's proved, checked and tested
 **Proved,** for every model, every alphabet and every address of up to a terabyte, whatever its bytes:

@@ -17,11 +17,14 @@ import ./web_address
 type Command =
   | train(samples: cli.FileOrDash, Training)  // learn a model from addresses, one on each line
   | pack(addresses: List<Text>, Coding)  // print each address's code (with none, read lines)
-  | unpack(codes: List<cli.AnyText>, Coding)  // print each code's address (with none, read lines)
+  | unpack(codes: List<Operand>, Coding)  // print each code's address (with none, read lines)
   | explain(address: Text, Coding)  // show how an address is divided, and what each piece costs
   | link(addresses: List<Text>, Linking)  // print each web address's link (with none, read lines)
   // print each link's address (with none, read lines)
   | follow(links: List<cli.AnyText>, Following)
+
+// unpack has to know which of its operands came after `--`.
+type Operand = word(cli.AnyText) | end_of_options
 
 data Training {
   out: cli.File,                // where to save the model, which mustn't exist yet
@@ -46,6 +49,7 @@ data Following {
 }
 
 Command is cli.Cli
+Operand is cli.Cli { word as "CODES", end_of_options as "--" }
 Training is cli.Cli { out as "--out MODEL", max_bytes as "--max-bytes N" }
 Linking is cli.Cli { model as "--model MODEL", page as "--page PAGE" }
 Following is cli.Cli { model as "--model MODEL" }
@@ -130,12 +134,36 @@ fn pack(addresses: [Text], coding: Coding) {
   answer_each(addresses, address => codec.pack(trained, letters, address))
 }
 
-fn unpack(codes: [cli.AnyText], coding: Coding) {
+// A code may start with a dash, so only its alphabet can tell it from an unknown option. No slip is
+// forgiven here, since in capitals most options would be codes.
+fn codes_in(operands: [Operand], letters: Alphabet) -> List<Text> {
+  var codes = List<Text>(), may_be_option = true
+  for operand in operands {
+    :word(word) = operand else {
+      may_be_option = false
+      continue
+    }
+
+    code = word.text()
+    if may_be_option
+        and code.starts_with("-")
+        and code.bytes.any(c => not letters.characters.has(c)) {
+      fail Failure.bad_setup("unknown option {code} (see --help)")
+    }
+
+    codes.push(code)
+  }
+
+  codes
+}
+
+fn unpack(operands: [Operand], coding: Coding) {
   claim before codec.unpack(_, used, _) { coding.asks_for(used) }
 
-  (letters, trained) = (coding.letters(), load_model(coding.model.path()))
+  letters = coding.letters()
+  (codes, trained) = (codes_in(operands, letters), load_model(coding.model.path()))
   var number = 0
-  answer_each(codes.map(code => code.text()), code => {
+  answer_each(codes, code => {
     number += 1
     slips.unpack(trained, letters, code) catch e {
       fail Failure.bad_code(match e {
@@ -199,7 +227,7 @@ fn run(command: Command) {
   match command {
     :train(samples, options) => train(samples.path(), options.out.path(), options.max_bytes)
     :pack(addresses, coding) => pack(addresses, coding)
-    :unpack(codes, coding) => unpack(codes, coding)
+    :unpack(operands, coding) => unpack(operands, coding)
     :explain(address, coding) => explain(address, coding)
     :link(addresses, options) => link(addresses, options)
     :follow(operands, options) => follow(operands, options)

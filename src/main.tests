@@ -166,7 +166,7 @@ fn with_empty_model(scene: fn()) {
   })
 }
 
-// unpack isn't here, since such a word may be a code.
+// unpack has its own tests below, since such a word may be a code.
 test "an option that doesn't exist is refused, wherever it is" (option: Option) with scenarios {
   if option.exists() { return }
   with_empty_model(() => {
