@@ -62,3 +62,18 @@ test "the model fits at every small size" {
     expect model_file.write(train(gift_samples[..8], max_bytes)).size <= max_bytes
   }
 }
+
+fn guest_addresses(key: Str, guests: Int) -> List<List<u8>> {
+  List.filled_by(guests, n => "https://gifts.example/list?key={key}&guest={n + 1}".into_bytes())
+}
+
+// The longest of the samples' own codes, under the model as it's saved.
+fn longest_code(samples: [List<u8>]) -> Int {
+  trained = Model(model_file.read(model_file.write(train(samples, 4096))))
+  samples.map(sample => codec.pack(trained, qr, sample).size).max() else panic("there are samples")
+}
+
+test "a long key that every guest's address has is learned" {
+  key = "L4v5HttlejQ9kd9HzoKZCAd4cEZiT6NWgAj0sC908CETDszjx97MEufqW1wWWRPVwRrEVQs6OKaHpPCYOXvNTZ"
+  expect longest_code(guest_addresses(key, 100)) <= 6
+}
