@@ -1,3 +1,4 @@
+import random
 import ./alphabet { Alphabet, Preset }
 import ./codec
 import ./fixtures { Fragment }
@@ -76,4 +77,30 @@ fn longest_code(samples: [List<u8>]) -> Int {
 test "a long key that every guest's address has is learned" {
   key = "L4v5HttlejQ9kd9HzoKZCAd4cEZiT6NWgAj0sC908CETDszjx97MEufqW1wWWRPVwRrEVQs6OKaHpPCYOXvNTZ"
   expect longest_code(guest_addresses(key, 100)) <= 6
+}
+
+type KeySize = Int where 65 <= it <= 200
+
+const key_characters = "0123456789ABCDEFGHIJKLMNOPQRSTUVWXYZabcdefghijklmnopqrstuvwxyz"
+
+fn random_key(edit rng: random.Rng, size: Int) -> Text {
+  List.filled_by(size, _ => key_characters[rng.below(key_characters.size)]).utf8_lossy()
+}
+
+// There's a second list if `alike` is given, and its key begins with that much of the first's.
+test "a code doesn't pay for a long text that the samples share" (
+  seed: u32,
+  size: KeySize,
+  alike: u8?,
+) {
+  set_time_limit(120s)
+  var rng = random.new(seed)
+  key = random_key(edit rng, size)
+  var samples = guest_addresses(key, 4)
+  if alike is some(count) {
+    start = key.first_bytes(count)
+    samples.append(guest_addresses(start + random_key(edit rng, size - start.size), 4))
+  }
+
+  expect longest_code(samples) <= 12
 }
