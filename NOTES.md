@@ -33,6 +33,9 @@
   input. A model may be given from 12 to 65,536 bytes.
 - `train` trims only spaces and tabs. Other white space is part of the sample, and so is a CR that
   isn't part of a line's ending, as when a space comes after it.
+- With room in the model, a text that every sample shares is learned, even if it's long. For 100
+  addresses that share a key of 65 to 200 letters and digits, and differ only in a guest's number,
+  no code takes more than 12 characters in `qr`.
 - An address is any bytes, up to a terabyte. It isn't checked or tidied, and `unpack` prints it
   as it is.
 - On standard input, LF or CR LF ends a line, and a byte-order mark at the start is dropped. To keep

@@ -45,7 +45,8 @@ line that has nothing else, and counts a repeated sample once. The other command
 spaces and tabs.
 
 **Any other two spellings of one address count as two samples,** such as with `http` and `https`, or
-with and without a last `/`. What they share can go into the model, even if it's a secret.
+with and without a last `/`. What they share can go into the model, even if it's a secret. So can a
+long key that every guest's address has, which is what makes those codes short.
 
 ## From samples to a QR code
 1. **Train a model** on a file of addresses like yours, one on each line. samples/training.txt will
@@ -196,7 +197,8 @@ saved.
 - That damage changes a model's checksum, and that a model reads back as it was written.
 - That the odds are the ones that the model's file gives. The proofs hold for any odds.
 - That spaces and tabs around the samples don't change the model, and that a repeat counts once.
-- That training shortens codes, and that a model is saved whole or not at all.
+- That training shortens codes and learns a long text that the samples share, and that a model is
+  saved whole or not at all.
 - The rest of the command line: options, lines, what's printed, `explain` and exit codes.
 - That no web address is refused, that the check is the CRC-32 modulo 62, and that just what's up to
   a link's first `#` is ignored.

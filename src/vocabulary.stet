@@ -3,7 +3,7 @@
 import parallel
 import ./cost
 import ./fitting { favorite_bytes }
-import ./lexicon { Word, first_word_symbol }
+import ./lexicon { Word, first_word_symbol, max_word_size }
 import ./model_file { shared_prefix_size }
 import ./repeats { Place, Repeat, Repeats }
 import ./survey { Survey }
@@ -78,7 +78,8 @@ pub fn worth_adding(
     taken: repeats.samples.map(sample => List.filled(sample.size, false)),
   }
 
-  candidates = parallel.map(repeats.all, repeat => {
+  candidates = parallel.map(repeats.all, found => {
+    repeat = appraiser.with_best_end(found)
     Candidate { repeat, profit: appraiser.appraise(repeat).profit }
   })
 
@@ -101,8 +102,13 @@ pub fn worth_adding(
       appraiser.taken[place.sample][place.at..place.at + word.size].fill(true)
     }
 
-    room_left -= most_bytes
-    proposals.push(Proposal { word, places: appraisal.places })
+    // Repeats that begin alike may have been cut to the same word.
+    if proposals.find_where(earlier => earlier.word == word) is some(index) {
+      proposals[index].places.append(appraisal.places)
+    } else {
+      room_left -= most_bytes
+      proposals.push(Proposal { word, places: appraisal.places })
+    }
   }
 
   proposals
@@ -143,6 +149,21 @@ fn Appraiser.appraise(self, repeat: Repeat) -> Appraisal {
 
   bytes = added_file_bytes(@repeats.text_of(repeat), @words)
   Appraisal { profit: savings.profit(bytes, @price), places: used }
+}
+
+// A text that's too long for one word is cut off at an arbitrary byte. That may be inside a word
+// that the model already has, and then what comes before that word could never be learned. So this
+// ends it where it saves the most. Its places have the same text, so one stands for them all.
+fn Appraiser.with_best_end(self, repeat: Repeat) -> Repeat {
+  if repeat.size < max_word_size { return repeat }
+
+  place = @repeats.places_of(repeat)[0]
+  var best = max_word_size
+  for size in reverse 2..max_word_size {
+    if @saving_at(place, size) > @saving_at(place, best) { best = size }
+  }
+
+  Repeat { ..repeat, size: u8(best) }
 }
 
 fn Appraiser.saving_at(self, place: Place, size: Int) -> Int {

@@ -18,7 +18,20 @@ code=$("$PROGRAM" pack --model model "$odd")
 test "$("$PROGRAM" unpack --model model -- "$code")" = "$odd"
 
 # Every character counts, so training mustn't get worse. It gives about 30.5 for each address.
-test "$(tr -d '\n' < qr.codes | wc -c)" -le $((31 * 60))
+test "$(tr -d '\n' < qr.codes | wc -c)" -le 1828
+
+# A long key that every guest's address has takes no room in their codes.
+for size in 65 100 128 129 200; do
+  awk -v size=$size 'BEGIN {
+    srand(size)
+    characters = "0123456789ABCDEFGHIJKLMNOPQRSTUVWXYZabcdefghijklmnopqrstuvwxyz"
+    for (i = 0; i < size; i++) key = key substr(characters, 1 + int(rand() * 62), 1)
+    for (guest = 1; guest <= 100; guest++) print "https://gifts.example/list?key=" key "&guest=" guest
+  }' > guests
+  "$PROGRAM" train guests --out $size.model
+  "$PROGRAM" pack --model $size.model < guests > codes
+  awk 'length > 12 { exit 1 }' codes
+done
 
 # A link holds only UTF-8, and so does its page's address.
 refuses_to_link() {
