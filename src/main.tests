@@ -585,3 +585,42 @@ test "unpack refuses just the operands before -- that have a dash first and aren
     }
   })
 }
+
+// What train adds to standard error before it says how large the model is.
+fn training_warnings(input: [u8]) -> List<Text> {
+  write_file("listed", input)
+  result = run_command("train listed --out m")
+  expect result.exit_code == 0 and result.stdout == "" and read_file_bytes("m") is not none
+  lines = result.stderr.lines()
+  expect lines[lines.size - 1].starts_with("the model has")
+  lines[..lines.size - 1].map(line => copy line)
+}
+
+fn warning_of(count: Int, first: Int) -> Text {
+  lines = if count == 1 { "1 line has" } else { "{count} lines have" }
+  "shortlink: warning: {lines} a sample that isn't a web address, starting at line {first}"
+}
+
+test "train warns once of samples that aren't web addresses" with scenarios {
+  lines = [
+    " https://maps.example/place/Rose+Barn/@51.38,-2.35\n",
+    "\n",
+    "\"https://maps.example/place/Town+Hall/@51.45,-2.59\"\n",
+    "https://gifts.example/list/4417?from=card\n",
+    "17,https://gifts.example/list/9082?from=card\n",
+  ]
+
+  with_samples(() => {
+    expect training_warnings(lines.join("")) == [warning_of(2, 3)]
+  })
+}
+
+test "train warns of a file with CR alone between its lines" with scenarios {
+  input = card_samples.replace("\n", "\r")
+  with_samples(() => { expect training_warnings(input) == [warning_of(1, 1)] })
+}
+
+test "train warns of a file in UTF-16" with scenarios {
+  input = concat([[0xff, 0xfe], card_samples.bytes.flat_map(c => concat([[c, 0]]))])
+  with_samples(() => { expect training_warnings(input) == [warning_of(4, 1)] })
+}
