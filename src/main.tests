@@ -624,3 +624,46 @@ test "train warns of a file in UTF-16" with scenarios {
   input = concat([[0xff, 0xfe], card_samples.bytes.flat_map(c => concat([[c, 0]]))])
   with_samples(() => { expect training_warnings(input) == [warning_of(4, 1)] })
 }
+
+const sample_forms: List<List<u8>> = [
+  concat([""]),
+  concat(["https://a.example/list"]),
+  concat(["HTTP://A.example:80/é"]),
+  concat(["https://a.example/list,17,Ann"]),
+  concat(["17,https://a.example/list"]),
+  concat(["\"https://a.example/list\""]),
+  concat(["a.example/list"]),
+  concat(["https://a.example/list\t17"]),
+  concat(["https://a.example/list\u{a0}"]),
+  concat(["https://ann@a.example/"]),
+  concat(["https://a.example/", [0xe9]]),
+]
+
+type SampleForm = Int where 0 <= it < sample_forms.size
+
+test "train warns of just the lines whose samples link refuses, and learns from them all" (
+  lines: List<(List<Blank>, SampleForm, List<Blank>)>,
+) with scenarios {
+  listed = lines.map(((_, form, _)) => sample_forms[form]).filter(sample => not sample.is_empty())
+  if listed.is_empty() { return }
+
+  with_samples(() => {
+    write_file("empty.model", model_file.write(model.Learned {}))
+    var input = List<u8>(), refused = List<Int>()
+    for index, (before, form, after) in lines {
+      sample = sample_forms[form]
+      input.append(concat([blank_text(before), sample, blank_text(after), "\n"]))
+      linked = run_command("link --model empty.model --page https://w.example/", input: sample)
+      if linked.exit_code != 0 { refused.push(index + 1) }
+    }
+
+    warnings = training_warnings(input)
+    if refused.first() is some(first) {
+      expect warnings == [warning_of(refused.size, first)]
+    } else {
+      expect warnings.is_empty()
+    }
+
+    expect read_file_bytes("m") == model_file.write(training.train(listed, 4096))
+  })
+}
