@@ -33,6 +33,8 @@
   input. A model may be given from 12 to 65,536 bytes.
 - `train` trims only spaces and tabs. Other white space is part of the sample, and so is a CR that
   isn't part of a line's ending, as when a space comes after it.
+- `train` judges a sample after trimming it, and warns before it starts to learn. The warning counts
+  each line of a repeated sample, and numbers the lines from 1, including those that were skipped.
 - With room in the model, a text that every sample shares is learned, even if it's long. For 100
   addresses that share a key of 65 to 200 letters and digits, and differ only in a guest's number,
   no code takes more than 12 characters in `qr`.

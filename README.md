@@ -48,6 +48,12 @@ spaces and tabs.
 with and without a last `/`. What they share can go into the model, even if it's a secret. So can a
 long key that every guest's address has, which is what makes those codes short.
 
+Samples in the wrong form make a poor model, as when they're in quotes, in UTF-16 or have CR alone
+between them. So if any sample isn't a web address, by `link`'s rule below, `train` prints one
+warning, with how many lines have such a sample and which is the first. It still learns from them,
+and saves the model. **A line that happens to be a web address gets no warning,** such as one with
+more columns after a comma.
+
 ## From samples to a QR code
 1. **Train a model** on a file of addresses like yours, one on each line. samples/training.txt will
    do for a start. The model will be public, so leave out anything private.
@@ -199,7 +205,7 @@ saved.
 - That spaces and tabs around the samples don't change the model, and that a repeat counts once.
 - That training shortens codes and learns a long text that the samples share, and that a model is
   saved whole or not at all.
-- The rest of the command line: options, lines, what's printed, `explain` and exit codes.
+- The rest of the command line: options, lines, what's printed, warnings, `explain` and exit codes.
 - That no web address is refused, that the check is the CRC-32 modulo 62, and that just what's up to
   a link's first `#` is ignored.
 - The rest of the page: loading the model, taking the link from its address or its field, what it

@@ -73,13 +73,22 @@ fn train(source: Path?, out: Path, max_bytes: ModelSize) {
     every sample in listed { is_bare(sample) }
   }
 
-  var samples = List<List<u8>>()
+  var samples = List<List<u8>>(), suspect_lines = List<Int>(), line_number = 0
   io.reader_or_stdin(source).each_line(line => {
+    line_number += 1
     sample = line.trim_chars(blanks)
-    if not sample.is_empty() { samples.push(copy sample) }
+    if sample.is_empty() { return }
+    if web_address.parse(sample) is none { suspect_lines.push(line_number) }
+    samples.push(copy sample)
   })
 
   if samples.is_empty() { fail Failure.bad_setup("there are no sample addresses") }
+  if suspect_lines.first() is some(first) {
+    lines = if suspect_lines.size == 1 { "1 line has" } else { "{suspect_lines.size} lines have" }
+    io.print_error(
+      "shortlink: warning: {lines} a sample that isn't a web address, starting at line {first}"
+    )
+  }
 
   learned = training.train(samples, max_bytes)
   file = model_file.write(learned)
