@@ -15,7 +15,8 @@
 5. My code wastes no characters: it's no longer than its cost in bits, rounded up to a whole
    character. (The coder's own rounding may add 0.0004 bits for each piece, and for the end.)
 6. The model is never larger than I asked.
-7. A code that's been printed reads the same for good. A damaged model is refused, and not misread.
+7. Every model that's been saved still opens, and every code and link that's been printed still gives
+   its address. A damaged model is refused, and not misread.
 8. Every link that `link` prints gives back exactly my address, both by `follow` and on the page.
 9. Whatever the link, the page never offers anything but a web address, and the host that it shows
    is the one that Open leads to. It never goes there by itself.

@@ -26,9 +26,18 @@ Build it with `stet build -o tmp/shortlink`, and put it on your PATH. Then:
       140.8  bits in all
     26 characters: V*G*WYQI644BVGHZOAKSR3.AM8
 
-**Keep the model.** A code can only be read with the model and the alphabet that made it. A model
-takes at most 4,096 bytes, or what you give as `--max-bytes`. It has text that two or more samples
-share, so don't train on secrets. samples/wedding.model is the one that's trained above.
+**Keep the model, and note the alphabet.** You need both to get your address back, and a code doesn't
+say which made it. A model takes at most 4,096 bytes, or what you give as `--max-bytes`. It has text
+that two or more samples share, so don't train on secrets. samples/wedding.model is the one that's
+trained above.
+
+**Each of these may give a wrong address, with no warning:**
+- **Another model,** for a code or a link, even if it was trained on nearly the same samples. One
+  trained on the first 399 samples read 41 of the 400 samples' codes from the model above, all wrongly.
+- **Another alphabet.** The `typed` code `ESPTXFB` holds a gift list's address, but in `qr` it gives
+  a Google Drive address.
+- **A code or a link that's cut short or mistyped.** `#JISrOVG-uDQwrR` is a link to one video, and
+  the cut link `#JISrOVG-uDQ` gives another.
 
 With no operands, `pack`, `unpack`, `link` and `follow` read lines from standard input. Put `--`
 before an address or a code that starts with a dash. The exit code is 1 for a code or a link that
@@ -80,9 +89,9 @@ more columns after a comma.
 5. **Give the link to any QR code maker,** exactly as it is, capitals and all. Scan it with a phone
    before you print. The page shows the host, the whole address and an Open button.
 
-**A new model needs a new folder.** A link can only be read with the model that made it, so never
-replace a published `shortlink.model`. Publish another copy of the page, as at
-`https://ab.example/2/`.
+**A new model needs a new folder.** With any model but the one that made it, a link is refused or
+gives a wrong address with no warning, so never replace a published `shortlink.model`. Publish
+another copy of the page, as at `https://ab.example/2/`.
 
 The page stores no addresses, so any copy of it with that model will do, and a guest can paste a
 link into it. It needs Safari 17, Chrome 114 or Firefox 125. With the model, a link outlives the
