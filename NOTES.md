@@ -1,11 +1,7 @@
 # Notes
 
 ## Open questions
-- **What does a character mean when the alphabet allows two readings?** A character of the alphabet
-  is taken as itself, or printed codes would change (rules 1 and 7). So `qr` can't forgive O for 0,
-  `url` and `ascii` forgive only spaces and tabs, and a space counts in an alphabet that has one. Any
-  other letter is taken for its other case before it's taken for a digit: in `qr`, `o` is O and not
-  0, so that a code can be typed all in small letters.
+None.
 
 ## Rules that must always hold
 1. My address comes back exactly, with its capitals, its parameter order and the spelling of its escapes.
@@ -49,6 +45,7 @@
   a link.
 - `unpack` names only its first unknown option, and gives all of it, with any value after `=`. A lone
   `-` or a word such as `-3` is an unknown option too, unless it's wholly in the alphabet.
+- In `qr`, `unpack` takes `o` for O and not for 0, so that a code can be typed all in small letters.
 - `unpack` doesn't forgive a digit typed for a letter, or any white space but spaces and tabs.
 - `unpack` takes a line or an operand of nothing but stray spaces and tabs for the empty code.
 - `unpack` stops at the first code that it can't read, after printing the addresses before it.
