@@ -32,9 +32,9 @@ None.
   isn't part of a line's ending, as when a space comes after it.
 - `train` judges a sample after trimming it, and warns before it starts to learn. The warning counts
   each line of a repeated sample, and numbers the lines from 1, including those that were skipped.
-- With room in the model, a text that every sample shares is learned, even if it's long. For 100
-  addresses that share a key of 65 to 200 letters and digits, and differ only in a guest's number,
-  no code takes more than 12 characters in `qr`.
+- `train` learns a shared text even if it's long. For 100 addresses that share a key of 65 to 200
+  letters and digits, and differ only in a guest's number, no code takes more than 12 characters in
+  `qr`, with a model of the default size.
 - An address is any bytes, up to a terabyte. It isn't checked or tidied, and `unpack` prints it
   as it is.
 - On standard input, LF or CR LF ends a line, and a byte-order mark at the start is dropped. To keep

@@ -33,7 +33,8 @@ trained above.
 
 **Each of these may give a wrong address, with no warning:**
 - **Another model,** for a code or a link, even if it was trained on nearly the same samples. One
-  trained on the first 399 samples read 41 of the 400 samples' codes from the model above, all wrongly.
+  trained on the first 399 samples read 41 of the 400 samples' codes from the model above, all
+  wrongly.
 - **Another alphabet.** The `typed` code `ESPTXFB` holds a gift list's address, but in `qr` it gives
   a Google Drive address.
 - **A code or a link that's cut short or mistyped.** `#JISrOVG-uDQwrR` is a link to one video, and
