@@ -1,7 +1,16 @@
-// Models and addresses that the tests of several modules use.
+// Models, addresses and blanks that the tests of several modules use.
 import random
 import ./lexicon { Tier, Word }
 import ./model { Favorite, Learned, Row }
+
+pub const wedding_model: [u8] = embed "../samples/wedding.model"
+
+// What may stray into a typed code, or around a sample.
+pub type Blank = space | tab
+
+pub fn blank_text(blanks: [Blank]) -> Text {
+  blanks.map(blank => if blank is :space { " " } else { "\t" }).join("")
+}
 
 // These overlap, so that an address can be divided in many ways.
 pub const fragments: List<Text> = [

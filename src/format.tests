@@ -7,12 +7,11 @@ import ./alphabet { Alphabet, Preset }
 import ./builtins
 import ./codec
 import ./coder { Encoder, Interval }
+import ./fixtures { wedding_model }
 import ./lexicon { Context, Lexicon, Tier, Word }
 import ./model { Favorite, Learned, Model, Row }
 import ./model_file
 import ./patterns { every_byte }
-
-const wedding_model: [u8] = embed "../samples/wedding.model"
 
 const printed_addresses = [
   "https://www.google.com/maps/place/Rose+Barn/@51.3811204,-2.3590123,17z",

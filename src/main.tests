@@ -2,6 +2,7 @@
 import server/scenarios {
   CommandResult, check_all_or_nothing, check_concurrent, read_file_bytes, run_command, write_file,
 }
+import ./fixtures { Blank, blank_text, wedding_model }
 
 const samples = """
   https://gifts.example/list/4821?guest=ann
@@ -488,15 +489,9 @@ test "a line of spaces and tabs isn't a sample" with scenarios {
   })
 }
 
-type Blank = space | tab
-
 // A line with one of the card samples or none, and what's around that.
 type PaddedLine { before: List<Blank>, sample: SampleIndex?, after: List<Blank>, has_cr: Bool }
 type SampleIndex = Int where 0 <= it < 4
-
-fn blank_text(blanks: [Blank]) -> Text {
-  blanks.map(blank => if blank is :space { " " } else { "\t" }).join("")
-}
 
 test "spaces and tabs around the samples never change the model" (lines: List<PaddedLine>)
     with scenarios {
@@ -526,12 +521,10 @@ test "unpack refuses an unknown option as pack does, and prints no address" with
   })
 }
 
-const saved_model: [u8] = embed "../samples/wedding.model"
-
 test "an option isn't unpacked, even where its capitals would be a code" with scenarios {
   option = each("--quiet", "-q")
   with_samples(() => {
-    write_file("m", saved_model)
+    write_file("m", wedding_model)
     expect run_command("unpack --model m -- {option}").stdout.starts_with("https://www.waze.com/")
     expect run_command("unpack --model m {option} PH4187DPH58TH4") == unknown_option(option)
   })

@@ -1,4 +1,5 @@
 import ./alphabet { Preset }
+import ./fixtures { Blank, blank_text }
 import ./patterns { every_byte }
 
 fn corrected(characters: Str, typed: [u8]) -> Text {
@@ -50,10 +51,8 @@ test "a printed code is left as it is, in any alphabet" (printed: List<Printable
   expect correct(letters, code) == code
 }
 
-type Stray = space | tab
-
 // One character of a code in the typed alphabet, which way it's typed, and what follows it.
-type Keystroke { digit: Int where 0 <= it < 32, way: u8, strays: List<Stray> }
+type Keystroke { digit: Int where 0 <= it < 32, way: u8, strays: List<Blank> }
 
 fn ways_to_type(c: u8) -> List<u8> {
   match c {
@@ -63,22 +62,18 @@ fn ways_to_type(c: u8) -> List<u8> {
   }
 }
 
-fn blanks(strays: [Stray]) -> List<u8> {
-  strays.map(stray => if stray is :space { u8(' ') } else { u8('\t') })
-}
-
 test "any mix of slips in the typed alphabet is undone" (
-  start: List<Stray>,
+  start: List<Blank>,
   keys: List<Keystroke>,
 ) {
   letters = Alphabet(Preset.typed.characters)
-  var printed = List<u8>(), typed = blanks(start)
+  var printed = List<u8>(), typed = blank_text(start).into_bytes()
   for key in keys {
     c = letters.characters[key.digit]
     ways = ways_to_type(c)
     printed.push(c)
     typed.push(ways[key.way % ways.size])
-    typed.extend(blanks(key.strays))
+    typed.extend(blank_text(key.strays))
   }
 
   expect correct(letters, typed) == printed
