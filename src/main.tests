@@ -4,22 +4,47 @@ import server/scenarios {
 }
 import ./fixtures { Blank, blank_text, wedding_model }
 
-const samples = """
+const gift_samples = """
   https://gifts.example/list/4821?guest=ann
   https://gifts.example/list/1937?guest=ben
 
   https://gifts.example/list/7702?guest=cy
   """
 
-fn with_samples(scene: fn()) {
-  scenarios.run(main, autostart: false, files: [("samples", samples)], scene)
+const card_samples = """
+  https://maps.example/place/Rose+Barn/@51.38,-2.35
+  https://maps.example/place/Town+Hall/@51.45,-2.59
+  https://gifts.example/list/4417?from=card
+  https://gifts.example/list/9082?from=card
+  """
+
+const link_samples = """
+  https://www.google.com/maps/place/Rose+Barn/@51.3811204,-2.3590123,17z
+  https://www.google.com/maps/place/Old+Mill/@52.2053370,0.1218170,17z
+  https://www.google.com/maps/place/Town+Hall/@53.4792510,-2.2446330,17z
+  https://www.amazon.com/wedding/registry/2XK7Q9ZL4MB1T
+  https://www.amazon.com/wedding/registry/3HD8W2PN6RC5V
+  https://www.amazon.com/wedding/registry/1JF4Y7TA9GE0S
+  """
+
+const empty_model = model_file.write(model.Learned {})
+
+fn with_machine(files: [(Str, [u8])] = [], scene: fn()) {
+  scenarios.run(main, autostart: false, files: files, scene)
 }
 
-fn with_model(scene: fn()) {
-  with_samples(() => {
-    expect run_command("train samples --out m").exit_code == 0
-    scene()
-  })
+type ModelSource = trained_on(Str) | saved([u8])
+
+// The model is in the file "m". If it's trained, its samples are in the file "samples".
+fn with_model(source: ModelSource, scene: fn()) {
+  match source {
+    :saved(file) => with_machine([("m", file)], scene)
+    :trained_on(listed) => with_machine([("samples", listed)], () => {
+      trained = run_command("train samples --out m")
+      expect trained.exit_code == 0 and trained.stdout == ""
+      scene()
+    })
+  }
 }
 
 fn failure(exit_code: u8, message: Str) -> CommandResult {
@@ -55,7 +80,7 @@ fn Choice.allowed(self) -> List<u8> {
 test "each alphabet's name gives its characters, in their order" with scenarios {
   choice = each(Choice.all)
   address = List.filled_by(300, i => "{i * 7919 % 10_007}").join("/")
-  with_model(() => {
+  with_model(:trained_on(gift_samples), () => {
     trained = Model(model_file.read(read_file_bytes("m") else panic("train saved it")))
     code = codec.pack(trained, Alphabet(choice.allowed()), address).utf8_lossy()
     expect Set.of(code.bytes) == Set.of(choice.allowed())
@@ -70,7 +95,7 @@ test "each alphabet's name gives its characters, in their order" with scenarios 
 test "lines come back exactly, from codes in the chosen alphabet" with scenarios {
   choice = each(Choice.all)
   input = "https://gifts.example/list/5150?guest=Dee\n\n HTTP://b.EXAMPLE/%c3%A9?z=1&a=é \n"
-  with_model(() => {
+  with_model(:trained_on(gift_samples), () => {
     codes = run_command("pack --model m {choice.option()}", input: input).stdout
     expect codes.lines().size == 3
     expect codes.bytes.all(c => c == '\n' or choice.allowed().has(c))
@@ -80,7 +105,7 @@ test "lines come back exactly, from codes in the chosen alphabet" with scenarios
 }
 
 test "operands and CR LF lines give the same codes as plain lines" with scenarios {
-  with_model(() => {
+  with_model(:trained_on(gift_samples), () => {
     packed = run_command("pack --model m", input: "a.example/x\n-b\n")
     expect run_command("pack --model m -- a.example/x -b") == packed
     expect run_command("pack --model m", input: "a.example/x\r\n-b") == packed
@@ -91,7 +116,7 @@ test "operands and CR LF lines give the same codes as plain lines" with scenario
 
 test "a byte-order mark is dropped only at the start of standard input" with scenarios {
   mark = "\u{feff}"
-  with_model(() => {
+  with_model(:trained_on(gift_samples), () => {
     packed = run_command("pack --model m", input: "{mark}a\n{mark}b\n")
     expect packed == run_command("pack --model m a {mark}b")
     expect run_command("unpack --model m", input: packed.stdout)
@@ -100,7 +125,7 @@ test "a byte-order mark is dropped only at the start of standard input" with sce
 }
 
 test "explain ends with the code that pack prints" with scenarios {
-  with_model(() => {
+  with_model(:trained_on(gift_samples), () => {
     code = run_command("pack --model m a.example").stdout
     shown = run_command("explain --model m a.example").stdout
     expect shown.ends_with("bits in all\n{code.size - 1} characters: {code}")
@@ -108,7 +133,7 @@ test "explain ends with the code that pack prints" with scenarios {
 }
 
 test "unpack stops at a code that it can't read" with scenarios {
-  with_model(() => {
+  with_model(:trained_on(gift_samples), () => {
     code = run_command("pack --model m a.example").stdout
     expect run_command("unpack --model m", input: "{code}AB_\n{code}") == CommandResult {
       ..failure(1, "character 3 of code 2 isn't in the alphabet"),
@@ -123,7 +148,7 @@ test "unpack stops at a code that it can't read" with scenarios {
 }
 
 test "a bad model or alphabet is refused" with scenarios {
-  with_model(() => {
+  with_model(:trained_on(gift_samples), () => {
     expect run_command("pack --model none a") == failure(2, "none: no such file or folder")
     expect run_command("pack --model samples a") == failure(2, "samples: this isn't a model")
     write_file("cut", (read_file_bytes("m") else panic("train saved it"))[..15])
@@ -135,7 +160,7 @@ test "a bad model or alphabet is refused" with scenarios {
 }
 
 test "a mistyped option isn't packed as an address" with scenarios {
-  with_model(() => {
+  with_model(:trained_on(gift_samples), () => {
     result = run_command("pack --model m --alphabt url a.example")
     expect result.exit_code == 2 and result.stdout == "" and result.stderr.contains("--alphabt")
   })
@@ -143,34 +168,28 @@ test "a mistyped option isn't packed as an address" with scenarios {
 
 type Letter = u8 where 'a' <= it <= 'z'
 
-// A word that has an option's form, such as -a, --all or --all=url.
+// An argument that has an option's form, such as -a, --all or --all=url.
 type Option { is_long: Bool, first: Letter, rest: List<Letter>, has_value: Bool }
 
 fn Option.name(self) -> Text {
   concat([if @is_long { "--" } else { "-" }, [@first], @rest.map(c => u8(c))]).utf8_lossy()
 }
 
-fn Option.word(self) -> Text {
+fn Option.text(self) -> Text {
   @name() + if @has_value { "=url" } else { "" }
 }
 
-// Letters after one dash are each an option, so any word that begins with -h asks for help.
+// Letters after one dash are each an option, so any argument that begins with -h asks for help.
 fn Option.exists(self) -> Bool {
   @name().starts_with("-h")
     or @name() is "--help" | "--out" | "--model" | "--alphabet" | "--characters"
 }
 
-fn with_empty_model(scene: fn()) {
-  with_samples(() => {
-    write_file("m", model_file.write(model.Learned {}))
-    scene()
-  })
-}
-
-// unpack has its own tests below, since such a word may be a code.
+// unpack has its own tests below, since such an argument may be a code.
 test "an option that doesn't exist is refused, wherever it is" (option: Option) with scenarios {
   if option.exists() { return }
-  with_empty_model(() => {
+  with_model(:saved(empty_model), () => {
+    write_file("samples", gift_samples)  // So that train has no other reason to refuse.
     for command in [
       "pack --model m",
       "pack --model m a.example",
@@ -181,9 +200,9 @@ test "an option that doesn't exist is refused, wherever it is" (option: Option) 
       "train --out n",
       "train --out n samples",
     ] {
-      words = command.words().list()
-      for at in 1..=words.size {
-        line = "{words[..at].join(" ")} {option.word()} {words[at..].join(" ")}"
+      arguments = command.words().list()
+      for at in 1..=arguments.size {
+        line = "{arguments[..at].join(" ")} {option.text()} {arguments[at..].join(" ")}"
         result = run_command(line, input: "b.example\n")
         expect result.exit_code == 2 and result.stdout == "" and read_file_bytes("n") is none
       }
@@ -192,7 +211,7 @@ test "an option that doesn't exist is refused, wherever it is" (option: Option) 
 }
 
 test "a code that starts with a dash is still a code" with scenarios {
-  with_empty_model(() => {
+  with_model(:saved(empty_model), () => {
     options = "--model m --characters -m"
     code = run_command("pack {options} a.example").stdout
     expect code.starts_with("-")
@@ -201,16 +220,16 @@ test "a code that starts with a dash is still a code" with scenarios {
 }
 
 test "after --, any option is an address" (option: Option) with scenarios {
-  with_empty_model(() => {
-    packed = run_command("pack --model m -- {option.word()}")
+  with_model(:saved(empty_model), () => {
+    packed = run_command("pack --model m -- {option.text()}")
     expect run_command("unpack --model m", input: packed.stdout)
-      == CommandResult { stdout: "{option.word()}\n" }
+      == CommandResult { stdout: "{option.text()}\n" }
   })
 }
 
 test "train keeps to its size, and needs samples" with scenarios {
-  with_samples(() => {
-    expect run_command("train - --out m --max-bytes 12", input: samples)
+  with_machine([("samples", gift_samples)], () => {
+    expect run_command("train - --out m --max-bytes 12", input: gift_samples)
       == CommandResult { stderr: "the model has 0 words in 12 bytes\n" }
     expect read_file_bytes("m")?.size == 12
     expect run_command("train samples --out n --max-bytes 11").exit_code == 2
@@ -222,15 +241,15 @@ test "train keeps to its size, and needs samples" with scenarios {
 }
 
 test "train skips empty lines, and ignores how lines end" with scenarios {
-  with_model(() => {
-    lines = samples.lines().filter(line => not line.is_empty())
+  with_model(:trained_on(gift_samples), () => {
+    lines = gift_samples.lines().filter(line => not line.is_empty())
     expect run_command("train - --out n", input: lines.join("\r\n")).exit_code == 0
     expect read_file_bytes("n") == read_file_bytes("m")
   })
 }
 
 test "train never replaces a file" with scenarios {
-  with_model(() => {
+  with_model(:trained_on(gift_samples), () => {
     before = read_file_bytes("m")
     expect run_command("train samples --out m --max-bytes 12")
       == failure(2, "m exists, and printed codes may need it, so choose another name")
@@ -239,27 +258,14 @@ test "train never replaces a file" with scenarios {
 }
 
 test "of two runs that save to one name, just one does" with scenarios {
-  with_samples(
-    () => check_concurrent("train samples --out m", "train samples --out m --max-bytes 12")
-  )
+  with_machine([("samples", gift_samples)], () => {
+    check_concurrent("train samples --out m", "train samples --out m --max-bytes 12")
+  })
 }
 
 test "whatever fails, the model is saved whole or not at all" with scenarios {
-  with_samples(() => check_all_or_nothing("train samples --out m --max-bytes 20"))
-}
-
-const card_samples = """
-  https://maps.example/place/Rose+Barn/@51.38,-2.35
-  https://maps.example/place/Town+Hall/@51.45,-2.59
-  https://gifts.example/list/4417?from=card
-  https://gifts.example/list/9082?from=card
-  """
-
-fn with_card_model(scene: fn()) {
-  with_samples(() => {
-    trained = run_command("train - --out m", input: card_samples)
-    expect trained.exit_code == 0 and trained.stdout == ""
-    scene()
+  with_machine([("samples", gift_samples)], () => {
+    check_all_or_nothing("train samples --out m --max-bytes 20")
   })
 }
 
@@ -269,7 +275,7 @@ fn gift_line(list: Int) -> Text { "https://gifts.example/list/{list}?from=card\n
 const unpack_typed = "unpack --model m --alphabet typed"
 
 test "unpack forgives slips in operands, with no warning" with scenarios {
-  with_card_model(() => {
+  with_model(:trained_on(card_samples), () => {
     expect run_command("{unpack_typed} dvbd4ba ' hv4r RBWE 2msm 1B4Z p2dk r '") == CommandResult {
       stdout: "{gift_line(2750)}https://maps.example/place/Rose+Barn/@51.38,-2.35\n",
     }
@@ -284,7 +290,7 @@ test "unpack forgives slips in operands, with no warning" with scenarios {
 }
 
 test "unpack forgives slips in lines, and takes stray spaces for the empty code" with scenarios {
-  with_card_model(() => {
+  with_model(:trained_on(card_samples), () => {
     line = gift_line(9486)
     expect run_command(unpack_typed, input: "DVCOIL\r\n\tdvc oil \n  \nDVC011\n")
       == CommandResult { stdout: "{line}{line}\n{line}" }
@@ -293,7 +299,7 @@ test "unpack forgives slips in lines, and takes stray spaces for the empty code"
 }
 
 test "a foreign character's position counts the spaces and tabs before it" with scenarios {
-  with_card_model(() => {
+  with_model(:trained_on(card_samples), () => {
     stopped = CommandResult {
       ..failure(1, "character 8 of code 2 isn't in the alphabet"),
       stdout: gift_line(88),
@@ -307,7 +313,7 @@ test "a foreign character's position counts the spaces and tabs before it" with 
 }
 
 test "a space that's in the alphabet is part of the code, even at either end" with scenarios {
-  with_empty_model(() => {
+  with_model(:saved(empty_model), () => {
     options = "--model m --characters 'a '"
     input = "a.example/1\nb.example/2\n/3\n4\n~5\n"
     codes = run_command("pack {options}", input: input).stdout
@@ -319,15 +325,6 @@ test "a space that's in the alphabet is part of the code, even at either end" wi
   })
 }
 
-const wedding_samples = """
-  https://www.google.com/maps/place/Rose+Barn/@51.3811204,-2.3590123,17z
-  https://www.google.com/maps/place/Old+Mill/@52.2053370,0.1218170,17z
-  https://www.google.com/maps/place/Town+Hall/@53.4792510,-2.2446330,17z
-  https://www.amazon.com/wedding/registry/2XK7Q9ZL4MB1T
-  https://www.amazon.com/wedding/registry/3HD8W2PN6RC5V
-  https://www.amazon.com/wedding/registry/1JF4Y7TA9GE0S
-  """
-
 const wedding_page = "https://wedding.example/go/"
 const link_command = "link --model m --page {wedding_page}"
 
@@ -338,16 +335,8 @@ const barn_link = "{wedding_page}#oJBgjsUtslsF_kSS7yMQ3hG"
 const hall = "HTTP://Maps.Example:8080/Château?b=%2f&a=%2F#Hall"
 const hall_link = "{wedding_page}#7FERMBXKGRf0Dyw95PpTIZ0otJYPgjYWsY7bmpn7bS_C2fZYeWeqtaTQJ"
 
-fn with_wedding_model(scene: fn()) {
-  with_samples(() => {
-    trained = run_command("train - --out m", input: wedding_samples)
-    expect trained.exit_code == 0 and trained.stdout == ""
-    scene()
-  })
-}
-
 test "link prints a link for each address, and warns of one that's no shorter" with scenarios {
-  with_wedding_model(() => {
+  with_model(:trained_on(link_samples), () => {
     expect run_command("{link_command} {registry} {hall}") == CommandResult {
       stdout: "{registry_link}\n{hall_link}\n",
       stderr: "shortlink: warning: link 2 is no shorter than its address\n",
@@ -356,7 +345,7 @@ test "link prints a link for each address, and warns of one that's no shorter" w
 }
 
 test "the warning begins where a link has as many bytes as its address" with scenarios {
-  with_wedding_model(() => {
+  with_model(:trained_on(link_samples), () => {
     // With "#" and the 13 characters after it, this page's link has 52 bytes, but 51 characters.
     page = "https://wedding.example/é/our-big-day"
     expect registry.size == 53
@@ -367,7 +356,7 @@ test "the warning begins where a link has as many bytes as its address" with sce
 }
 
 test "link stops at the first address that isn't a web address" with scenarios {
-  with_wedding_model(() => {
+  with_model(:trained_on(link_samples), () => {
     bad = each(registry.trim_prefix("https://"), "", "{registry} ")
     expect run_command(link_command, input: "{barn}\r\n{bad}\n{registry}\n")
       == CommandResult { ..failure(2, "address 2 isn't a web address"), stdout: "{barn_link}\n" }
@@ -377,7 +366,7 @@ test "link stops at the first address that isn't a web address" with scenarios {
 }
 
 test "link needs a page that's a web address with no fragment" with scenarios {
-  with_wedding_model(() => {
+  with_model(:trained_on(link_samples), () => {
     for page in ["{wedding_page}#top", "{wedding_page}#", "wedding.example/go/"] {
       for operand in [registry, ""] {
         expect run_command("link --model m --page {page} {operand}")
@@ -390,14 +379,14 @@ test "link needs a page that's a web address with no fragment" with scenarios {
 }
 
 test "link has no choice of alphabet" with scenarios {
-  with_wedding_model(() => {
+  with_model(:trained_on(link_samples), () => {
     result = run_command("{link_command} {each("--alphabet url", "--characters ab")} {registry}")
     expect result.exit_code == 2 and result.stdout == ""
   })
 }
 
 test "follow reads a link to any page, or just what's after the #" with scenarios {
-  with_wedding_model(() => {
+  with_model(:trained_on(link_samples), () => {
     given = [hall_link, "http://moved.example/#oJBgjsUtslsF_kSS7yMQ3hG", "a6SACB-tFOKZP"]
     expected = CommandResult { stdout: "{hall}\n{barn}\n{registry}\n" }
     expect run_command("follow --model m", input: given.join("\n") + "\n") == expected
@@ -407,7 +396,7 @@ test "follow reads a link to any page, or just what's after the #" with scenario
 }
 
 test "follow stops at a link that it can't read" with scenarios {
-  with_wedding_model(() => {
+  with_model(:trained_on(link_samples), () => {
     stopped = CommandResult {
       ..failure(1, "link 2 is mistyped or cut short, or was made with another model"),
       stdout: "{barn}\n",
@@ -428,7 +417,7 @@ test "follow stops at a link that it can't read" with scenarios {
 }
 
 test "follow forgives none of the slips that unpack does" with scenarios {
-  with_card_model(() => {
+  with_model(:trained_on(card_samples), () => {
     command = "follow --model m https://w.example/#RjRI84m"
     expect run_command("{command} https://w.example/#RjQHK6q")
       == CommandResult { stdout: gift_line(2750) + gift_line(1306) }
@@ -442,7 +431,7 @@ test "follow forgives none of the slips that unpack does" with scenarios {
 }
 
 test "a link that starts with a dash is still a link" with scenarios {
-  with_wedding_model(() => {
+  with_model(:trained_on(link_samples), () => {
     expect run_command("follow --model m -m#a6SACB-tFOKZP -- --model#a6SACB-tFOKZP")
       == CommandResult { stdout: "{registry}\n{registry}\n" }
     expect run_command("follow --model m --alphabet").exit_code == 1
@@ -451,7 +440,7 @@ test "a link that starts with a dash is still a link" with scenarios {
 
 test "a sample that's repeated with a space after it keeps its secret" with scenarios {
   private = "https://a.example/list?secret=Zq8Kd02mXw7Lp4Tn"
-  with_samples(() => {
+  with_machine(() => {
     input = "{card_samples}\n{private}\n{private} \n"
     expect run_command("train - --out m", input: input).exit_code == 0
     expect not (read_file_bytes("m") else panic("train saved it")).contains("Zq8Kd02mXw7Lp4Tn")
@@ -474,7 +463,7 @@ test "train ignores spaces and tabs at the ends of a line, and pack keeps them" 
     "https://maps.example/place/Rose+Barn/@51.38,-2.35\n",
   ]
 
-  with_samples(() => {
+  with_machine(() => {
     trained = run_command("train - --out m", input: padded.join(""))
     expect trained.exit_code == 0 and trained.stdout == ""
     expect run_command("pack --model m", input: addresses.join(""))
@@ -483,7 +472,7 @@ test "train ignores spaces and tabs at the ends of a line, and pack keeps them" 
 }
 
 test "a line of spaces and tabs isn't a sample" with scenarios {
-  with_samples(() => {
+  with_machine(() => {
     expect run_command("train - --out m", input: " \n\t \n")
       == failure(2, "there are no sample addresses")
   })
@@ -503,7 +492,7 @@ test "spaces and tabs around the samples never change the model" (lines: List<Pa
     plain.add(sample)
   }
 
-  with_samples(() => {
+  with_machine(() => {
     expect run_command("train - --out m", input: padded)
       == run_command("train - --out n", input: plain.keys().join("\n"))
     expect read_file_bytes("m") == read_file_bytes("n")
@@ -514,7 +503,7 @@ fn unknown_option(name: Str) -> CommandResult { failure(2, "unknown option {name
 
 test "unpack refuses an unknown option as pack does, and prints no address" with scenarios {
   option = each("--quiet", "-q", "-c")
-  with_card_model(() => {
+  with_model(:trained_on(card_samples), () => {
     expect run_command("pack --model m {option}") == unknown_option(option)
     expect run_command("unpack --model m {option} J29V:B") == unknown_option(option)
     expect run_command("unpack --model m J29V:B {option}") == unknown_option(option)
@@ -523,8 +512,7 @@ test "unpack refuses an unknown option as pack does, and prints no address" with
 
 test "an option isn't unpacked, even where its capitals would be a code" with scenarios {
   option = each("--quiet", "-q")
-  with_samples(() => {
-    write_file("m", wedding_model)
+  with_model(:saved(wedding_model), () => {
     expect run_command("unpack --model m -- {option}").stdout.starts_with("https://www.waze.com/")
     expect run_command("unpack --model m {option} PH4187DPH58TH4") == unknown_option(option)
   })
@@ -532,7 +520,7 @@ test "an option isn't unpacked, even where its capitals would be a code" with sc
 
 test "a code with a dash first may have slips only after -- or on standard input" with scenarios {
   command = "unpack --model m --characters ABC-DEFGH"
-  with_card_model(() => {
+  with_model(:trained_on(card_samples), () => {
     expect run_command("{command} -HAEEGFGD -- '-haef bed-c'")
       == CommandResult { stdout: gift_line(88) + gift_line(2750) }
     expect run_command(command, input: "-haee gfgd\n") == CommandResult { stdout: gift_line(88) }
@@ -545,36 +533,36 @@ test "a code with a dash first may have slips only after -- or on standard input
 const keys = ["-", "Q", "q", "m", "0", "O", " ", "=", "é"]
 
 type Key = Int where 0 <= it < keys.size
-type Word { has_dash: Bool, first: Key, rest: List<Key> }
+type Argument { has_dash: Bool, first: Key, rest: List<Key> }
 
-fn Word.text(self) -> Text {
+fn Argument.text(self) -> Text {
   letters = ([@first] + @rest.first_items(3)).map(key => keys[key]).join("")
   if @has_dash { "-{letters}" } else { letters }
 }
 
-fn quoted(words: [Text]) -> Text { words.map(word => "'{word}'").join(" ") }
+fn quoted(texts: [Text]) -> Text { texts.map(text => "'{text}'").join(" ") }
 
 test "unpack refuses just the operands before -- that have a dash first and aren't exact" (
   choice: Choice,
-  before: List<Word>,
-  after: List<Word>?,
+  before: List<Argument>,
+  after: List<Argument>?,
 ) with scenarios {
-  early = before.first_items(3).map(word => word.text())
-  late = (after else []).first_items(3).map(word => word.text())
-  if early.any(word => word == "--") { return }  // That's the divider, and not an operand.
+  early = before.first_items(3).map(argument => argument.text())
+  late = (after else []).first_items(3).map(argument => argument.text())
+  if early.any(text => text == "--") { return }  // That's the divider, and not an operand.
 
   divider = if after is none { "" } else { "--" }
-  option = early.first_where(word => {
-    word.starts_with("-") and not word.bytes.all(c => choice.allowed().has(c))
+  option = early.first_where(text => {
+    text.starts_with("-") and not text.bytes.all(c => choice.allowed().has(c))
   })
 
   command = "unpack --model m {choice.option()}"
-  with_empty_model(() => {
+  with_model(:saved(empty_model), () => {
     result = run_command("{command} {quoted(early)} {divider} {quoted(late)}")
     if option is some(name) {
       expect result == unknown_option(name)
     } else {
-      expect result == run_command(command, input: (early + late).map(word => "{word}\n").join(""))
+      expect result == run_command(command, input: (early + late).map(text => "{text}\n").join(""))
     }
   })
 }
@@ -603,19 +591,19 @@ test "train warns once of samples that aren't web addresses" with scenarios {
     "17,https://gifts.example/list/9082?from=card\n",
   ]
 
-  with_samples(() => {
+  with_machine(() => {
     expect training_warnings(lines.join("")) == [warning_of(2, 3)]
   })
 }
 
 test "train warns of a file with CR alone between its lines" with scenarios {
   input = card_samples.replace("\n", "\r")
-  with_samples(() => { expect training_warnings(input) == [warning_of(1, 1)] })
+  with_machine(() => { expect training_warnings(input) == [warning_of(1, 1)] })
 }
 
 test "train warns of a file in UTF-16" with scenarios {
   input = concat([[0xff, 0xfe], card_samples.bytes.flat_map(c => concat([[c, 0]]))])
-  with_samples(() => { expect training_warnings(input) == [warning_of(4, 1)] })
+  with_machine(() => { expect training_warnings(input) == [warning_of(4, 1)] })
 }
 
 const sample_forms: List<List<u8>> = [
@@ -640,8 +628,7 @@ test "train warns of just the lines whose samples link refuses, and learns from 
   listed = lines.map(((_, form, _)) => sample_forms[form]).filter(sample => not sample.is_empty())
   if listed.is_empty() { return }
 
-  with_samples(() => {
-    write_file("empty.model", model_file.write(model.Learned {}))
+  with_machine([("empty.model", empty_model)], () => {
     var input = List<u8>(), refused = List<Int>()
     for index, (before, form, after) in lines {
       sample = sample_forms[form]
