@@ -31,24 +31,40 @@ const link_samples = """
   https://www.amazon.com/wedding/registry/1JF4Y7TA9GE0S
   """
 
+// This is too long for one of a model's words.
+const guest_list = "https://gifts.example/list?key="
+  + "L4v5HttlejQ9kd9HzoKZCAd4cEZiT6NWgAj0sC908CETDszjx97MEufqW1wWWRPVwRrEVQs6OKaHpPCYOXvNTZ"
+
+const guest_samples = """
+  https://maps.example/place/Rose+Barn/@51.38,-2.35
+  https://maps.example/place/Town+Hall/@51.45,-2.59
+  {guest_list}&guest=11
+  {guest_list}&guest=25
+  {guest_list}&guest=38
+  {guest_list}&guest=42
+  """
+
 const empty_model = model_file.write(model.Learned {})
 
 fn with_machine(files: [(Str, [u8])] = [], scene: fn()) {
   scenarios.run(main, autostart: false, files: files, scene)
 }
 
-type ModelSource = trained_on(Str) | saved([u8])
+type ModelSource = trained_on(Str) | trained_within(Str, ModelSize) | saved([u8])
 
 // The model is in the file "m". If it's trained, its samples are in the file "samples".
 fn with_model(source: ModelSource, scene: fn()) {
-  match source {
-    :saved(file) => with_machine([("m", file)], scene)
-    :trained_on(listed) => with_machine([("samples", listed)], () => {
-      trained = run_command("train samples --out m")
-      expect trained.exit_code == 0 and trained.stdout == ""
-      scene()
-    })
+  (listed, options) = match source {
+    :trained_on(text) => (text, "")
+    :trained_within(text, max_bytes) => (text, "--max-bytes {max_bytes}")
+    :saved(file) => return with_machine([("m", file)], scene)
   }
+
+  with_machine([("samples", listed)], () => {
+    trained = run_command("train samples --out m {options}")
+    expect trained.exit_code == 0 and trained.stdout == ""
+    scene()
+  })
 }
 
 fn failure(exit_code: u8, message: Str) -> CommandResult {
@@ -93,6 +109,14 @@ test "train keeps to its size, and needs samples" with scenarios {
     expect run_command("train - --out n", input: "\n")
       == failure(2, "there are no sample addresses")
     expect read_file_bytes("n") is none
+  })
+}
+
+test "train says how many words and bytes the model has" with scenarios {
+  with_machine([("samples", guest_samples)], () => {
+    expect run_command("train samples --out m --max-bytes 200")
+      == CommandResult { stderr: "the model has 4 words in 195 bytes\n" }
+    expect read_file_bytes("m")?.size == 195
   })
 }
 
@@ -320,6 +344,15 @@ test "a byte-order mark is dropped only at the start of standard input" with sce
   })
 }
 
+test "a small model gives the same codes as ever, for a long key and for odd lines" with scenarios {
+  input = "\u{feff}{guest_list}&guest=57\r\n\nHTTP://b.example/caf%c3%A9?z=1&a=2 \n"
+  odd_code = "112151437766254306086058305056824435974480970374276138045254907820924983749725"
+  with_model(:trained_within(guest_samples, 200), () => {
+    expect run_command("pack --model m --alphabet digits", input: input)
+      == CommandResult { stdout: "46006\n\n{odd_code}\n" }
+  })
+}
+
 test "a bad model or alphabet is refused" with scenarios {
   with_model(:trained_on(gift_samples), () => {
     expect run_command("pack --model none a") == failure(2, "none: no such file or folder")
@@ -328,7 +361,10 @@ test "a bad model or alphabet is refused" with scenarios {
     expect run_command("unpack --model cut A") == failure(2, "cut: the model is damaged")
     expect run_command("pack --model m --characters aba a")
       == failure(2, "an alphabet can't have a character twice")
-    expect run_command("pack --model m --characters ab --alphabet qr a").stderr.contains("not both")
+    for options in ["--characters ab --alphabet qr", "--alphabet qr --characters ab"] {
+      result = run_command("pack --model m {options} a")
+      expect result.exit_code == 2 and result.stdout == "" and result.stderr.contains("not both")
+    }
   })
 }
 
@@ -409,6 +445,28 @@ test "explain ends with the code that pack prints" with scenarios {
     code = run_command("pack --model m a.example").stdout
     shown = run_command("explain --model m a.example").stdout
     expect shown.ends_with("bits in all\n{code.size - 1} characters: {code}")
+  })
+}
+
+test "explain shows each piece's bits, kind and text" with scenarios {
+  shown = [
+    "    0.2  known       https://",
+    "    4.8  character   gift",
+    "    0.6  known       s.example/list?key=L4v5HttlejQ9kd9HzoKZCA",
+    "    0.3  known       d4cEZiT6NWgAj0sC908CETDszjx97MEufqW1wWWRPVwRrEVQs6OKaHpPCYOXvNTZ",
+    "    3.1  character   &g",
+    "    1.3  known       uest=",
+    "    6.8  number      57",
+    "   59.5  character   &note=caf",
+    "   21.7  escape      %C3%A9",
+    "    0.6  end",
+    "   98.9  bits in all",
+    "17 characters: TSQD5L-pDQ7PirHTn",
+  ]
+
+  with_model(:trained_within(guest_samples, 200), () => {
+    expect run_command("explain --model m --alphabet url {guest_list}&guest=57&note=caf%C3%A9")
+      == CommandResult { stdout: shown.join("\n") + "\n" }
   })
 }
 
@@ -590,6 +648,12 @@ test "unpack refuses an unknown option as pack does, and prints no address" with
     expect run_command("pack --model m {option}") == unknown_option(option)
     expect run_command("unpack --model m {option} J29V:B") == unknown_option(option)
     expect run_command("unpack --model m J29V:B {option}") == unknown_option(option)
+  })
+}
+
+test "unpack reports an unknown option before a missing model" with scenarios {
+  with_machine(() => {
+    expect run_command("unpack --model missing --quiet") == unknown_option("--quiet")
   })
 }
 
