@@ -230,6 +230,7 @@ saved.
 | division | the cheapest division |
 | coder, alphabet, codec | arithmetic coding in any base, and packing and unpacking |
 | slips | unpacking a code that's been typed by hand |
+| samples | taking samples from lines, and the warning about them |
 | repeats, survey, vocabulary, fitting, training | learning words and odds within a size |
 | web_address, links | what a link may hold, and making and reading one |
 | main, explanation | the commands |

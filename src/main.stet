@@ -9,6 +9,7 @@ import ./explanation
 import ./links { Page }
 import ./model { Model }
 import ./model_file
+import ./samples { Samples, is_bare }
 import ./slips
 import ./training { ModelSize }
 import ./web_address
@@ -60,45 +61,33 @@ Coding is cli.Cli {
 
 type Failure = bad_code(Text) | bad_setup(Text)
 
-const blanks = ascii_set(" \t")
-
-// Whether there's some text, with no space or tab at either end.
-spec fn is_bare(sample: [u8]) -> Bool {
-  sample.size > 0 and sample[0] is not ' ' | '\t' and sample[sample.size - 1] is not ' ' | '\t'
-}
-
 fn train(source: Path?, out: Path, max_bytes: ModelSize) {
   // A stray space would make two samples of one, and the model would then hold all of its text.
   claim before training.train(listed, _) {
     every sample in listed { is_bare(sample) }
   }
 
-  var samples = List<List<u8>>(), suspect_lines = List<Int>(), line_number = 0
-  io.reader_or_stdin(source).each_line(line => {
-    line_number += 1
-    sample = line.trim_chars(blanks)
-    if sample.is_empty() { return }
-    if web_address.parse(sample) is none { suspect_lines.push(line_number) }
-    samples.push(copy sample)
-  })
+  samples = read_samples(source)
+  if samples.warning() is some(warning) { io.print_error("shortlink: warning: {warning}") }
 
-  if samples.is_empty() { fail Failure.bad_setup("there are no sample addresses") }
-  if suspect_lines.first() is some(first) {
-    lines = if suspect_lines.size == 1 { "1 line has" } else { "{suspect_lines.size} lines have" }
-    io.print_error(
-      "shortlink: warning: {lines} a sample that isn't a web address, starting at line {first}"
-    )
-  }
-
-  learned = training.train(samples, max_bytes)
+  learned = training.train(samples.all, max_bytes)
   file = model_file.write(learned)
-  io.save_new(out, file) catch io.Error { reason: :exists, .. } {
-    fail Failure.bad_setup("{out} exists, and printed codes may need it, so choose another name")
-  }
+  save_model(out, file)
+  words = learned.words.size.with_noun("word", "words")
+  io.print_error("the model has {words} in {file.size} bytes")
+}
 
-  io.print_error(
-    "the model has {learned.words.size.with_noun("word", "words")} in {file.size} bytes"
-  )
+fn read_samples(source: Path?) -> Samples {
+  var samples = Samples()
+  io.reader_or_stdin(source).each_line(line => samples.add_line(line))
+  if samples.all.is_empty() { fail Failure.bad_setup("there are no sample addresses") }
+  samples
+}
+
+fn save_model(path: Path, file: [u8]) {
+  io.save_new(path, file) catch io.Error { reason: :exists, .. } {
+    fail Failure.bad_setup("{path} exists, and printed codes may need it, so choose another name")
+  }
 }
 
 fn load_model(path: Path) -> Model {
