@@ -114,22 +114,29 @@ fn Coding.letters(self) -> Alphabet {
   Alphabet(characters) catch e { fail Failure.bad_setup(e.message) }
 }
 
-// Prints a line for each operand, or if there are none, for each line of standard input.
-fn answer_each(operands: [Text], answer: fn([u8]) -> List<u8> fails Failure) {
-  io.with_stdout(add => {
-    if operands.is_empty() {
-      io.stdin().each_line(line => add(concat([answer(line), "\n"])))
-    } else {
-      for operand in operands { add(concat([answer(system.raw_name_bytes(operand)), "\n"])) }
-    }
-  })
+// Prints a line for each operand, or if there are none, for each line of standard input. `answer`
+// is also given its number, counted from 1, to use in messages.
+fn answer_each(operands: [Text], answer: fn([u8], Int) -> List<u8> fails Failure) {
+  var number = 0
+  io.with_stdout(add => each_input(operands, input => {
+    number += 1
+    add(concat([answer(input, number), "\n"]))
+  }))
+}
+
+fn each_input<E>(operands: [Text], handle: fn([u8]) fails E) {
+  if operands.is_empty() {
+    io.stdin().each_line(handle)
+  } else {
+    for operand in operands { handle(system.raw_name_bytes(operand)) }
+  }
 }
 
 fn pack(addresses: [Text], coding: Coding) {
   claim before codec.pack(_, used, _) { coding.asks_for(used) }
 
   (letters, trained) = (coding.letters(), load_model(coding.model.path()))
-  answer_each(addresses, address => codec.pack(trained, letters, address))
+  answer_each(addresses, (address, _) => codec.pack(trained, letters, address))
 }
 
 // A code may start with a dash, so only its alphabet can tell it from an unknown option. No slip is
@@ -160,9 +167,7 @@ fn unpack(operands: [Operand], coding: Coding) {
 
   letters = coding.letters()
   (codes, trained) = (codes_in(operands, letters), load_model(coding.model.path()))
-  var number = 0
-  answer_each(codes, code => {
-    number += 1
+  answer_each(codes, (code, number) => {
     slips.unpack(trained, letters, code) catch e {
       fail Failure.bad_code(match e {
         ForeignCharacter(foreign) =>
@@ -177,7 +182,7 @@ fn explain(address: Text, coding: Coding) {
   claim before codec.pack(_, used, _) { coding.asks_for(used) }
 
   (letters, trained) = (coding.letters(), load_model(coding.model.path()))
-  answer_each([address], bytes => {
+  answer_each([address], (bytes, _) => {
     code = codec.pack(trained, letters, bytes)
     size = code.size.with_noun("character", "characters")
     concat([explanation.explain(trained, bytes), "{size}: ", code])
@@ -188,9 +193,7 @@ fn link(addresses: [Text], options: Linking) {
   page = Page.parse(system.raw_name_bytes(options.page))
     else fail Failure.bad_setup("--page has to be a web address with no #")
   trained = load_model(options.model.path())
-  var number = 0
-  answer_each(addresses, bytes => {
-    number += 1
+  answer_each(addresses, (bytes, number) => {
     address =
       web_address.parse(bytes) else fail Failure.bad_setup("address {number} isn't a web address")
     made = links.make(trained, page, address)
@@ -204,9 +207,7 @@ fn link(addresses: [Text], options: Linking) {
 
 fn follow(operands: [cli.AnyText], options: Following) {
   trained = load_model(options.model.path())
-  var number = 0
-  answer_each(operands.map(operand => operand.text()), given => {
-    number += 1
+  answer_each(operands.map(operand => operand.text()), (given, number) => {
     address = links.follow(trained, given) catch e {
       fail Failure.bad_code("link {number} {e.message}")
     }
