@@ -59,7 +59,11 @@ Coding is cli.Cli {
   model as "--model MODEL", alphabet as "--alphabet", characters as "--characters TEXT"
 }
 
-type Failure = bad_code(Text) | bad_setup(Text)
+const program_name = "shortlink"
+
+type Failure =
+  | unreadable(Text)  // A code or a link can't be read.
+  | mistake(Text)     // Anything else is wrong, such as an option, a model or an address.
 
 fn train(source: Path?, out: Path, max_bytes: ModelSize) {
   // A stray space would make two samples of one, and the model would then hold all of its text.
@@ -68,7 +72,7 @@ fn train(source: Path?, out: Path, max_bytes: ModelSize) {
   }
 
   samples = read_samples(source)
-  if samples.warning() is some(warning) { io.print_error("shortlink: warning: {warning}") }
+  if samples.warning() is some(warning) { warn(warning) }
 
   learned = training.train(samples.all, max_bytes)
   file = model_file.write(learned)
@@ -80,19 +84,19 @@ fn train(source: Path?, out: Path, max_bytes: ModelSize) {
 fn read_samples(source: Path?) -> Samples {
   var samples = Samples()
   io.reader_or_stdin(source).each_line(line => samples.add_line(line))
-  if samples.all.is_empty() { fail Failure.bad_setup("there are no sample addresses") }
+  if samples.all.is_empty() { fail Failure.mistake("there are no sample addresses") }
   samples
 }
 
 fn save_model(path: Path, file: [u8]) {
   io.save_new(path, file) catch io.Error { reason: :exists, .. } {
-    fail Failure.bad_setup("{path} exists, and printed codes may need it, so choose another name")
+    fail Failure.mistake("{path} exists, and printed codes may need it, so choose another name")
   }
 }
 
 fn load_model(path: Path) -> Model {
   file = io.reader(path).read_all(model_file.max_size)
-  Model(model_file.read(file) catch e { fail Failure.bad_setup("{path}: {e.message}") })
+  Model(model_file.read(file) catch e { fail Failure.mistake("{path}: {e.message}") })
 }
 
 // Whether this is the alphabet that the options ask for.
@@ -111,7 +115,7 @@ fn Coding.letters(self) -> Alphabet {
     copy (@alphabet else :qr).characters
   }
 
-  Alphabet(characters) catch e { fail Failure.bad_setup(e.message) }
+  Alphabet(characters) catch e { fail Failure.mistake(e.message) }
 }
 
 // Prints a line for each operand, or if there are none, for each line of standard input. `answer`
@@ -153,7 +157,7 @@ fn codes_in(operands: [Operand], letters: Alphabet) -> List<Text> {
     if may_be_option
         and code.starts_with("-")
         and code.bytes.any(c => not letters.characters.has(c)) {
-      fail Failure.bad_setup("unknown option {code} (see --help)")
+      fail Failure.mistake("unknown option {code} (see --help)")
     }
 
     codes.push(code)
@@ -169,7 +173,7 @@ fn unpack(operands: [Operand], coding: Coding) {
   (codes, trained) = (codes_in(operands, letters), load_model(coding.model.path()))
   answer_each(codes, (code, number) => {
     slips.unpack(trained, letters, code) catch e {
-      fail Failure.bad_code(match e {
+      fail Failure.unreadable(match e {
         ForeignCharacter(foreign) =>
           "character {foreign.at + 1} of code {number} isn't in the alphabet"
         Unreadable(_) => "code {number} is mistyped, or was made with another model or alphabet"
@@ -191,16 +195,13 @@ fn explain(address: Text, coding: Coding) {
 
 fn link(addresses: [Text], options: Linking) {
   page = Page.parse(system.raw_name_bytes(options.page))
-    else fail Failure.bad_setup("--page has to be a web address with no #")
+    else fail Failure.mistake("--page has to be a web address with no #")
   trained = load_model(options.model.path())
   answer_each(addresses, (bytes, number) => {
     address =
-      web_address.parse(bytes) else fail Failure.bad_setup("address {number} isn't a web address")
+      web_address.parse(bytes) else fail Failure.mistake("address {number} isn't a web address")
     made = links.make(trained, page, address)
-    if made.size >= bytes.size {
-      io.print_error("shortlink: warning: link {number} is no shorter than its address")
-    }
-
+    if made.size >= bytes.size { warn("link {number} is no shorter than its address") }
     made
   })
 }
@@ -209,7 +210,7 @@ fn follow(operands: [cli.AnyText], options: Following) {
   trained = load_model(options.model.path())
   answer_each(operands.map(operand => operand.text()), (given, number) => {
     address = links.follow(trained, given) catch e {
-      fail Failure.bad_code("link {number} {e.message}")
+      fail Failure.unreadable("link {number} {e.message}")
     }
 
     copy address.href.bytes
@@ -233,16 +234,18 @@ fn run(command: Command) {
   }
 }
 
+fn warn(message: Str) { io.print_error("{program_name}: warning: {message}") }
+
 fn report(exit_code: u8, message: Str) -> u8 {
-  io.report(exit_code, "shortlink: {system.unquoted_line(message)}")
+  io.report(exit_code, "{system.unquoted_line(program_name)}: {system.unquoted_line(message)}")
 }
 
 fn main() -> u8 {
-  command = cli.read<Command>("shortlink") catch e { return cli.report(e) }
+  command = cli.read<Command>(program_name) catch e { return cli.report(e) }
   run(command) catch e {
     return match e {
-      Failure(:bad_code(message)) => report(1, message)
-      Failure(:bad_setup(message)) => report(2, message)
+      Failure(:unreadable(message)) => report(1, message)
+      Failure(:mistake(message)) => report(2, message)
       io.Error(error) => report(2, error.unquoted())
     }
   }
