@@ -65,6 +65,36 @@ type Failure =
   | unreadable(Text)  // A code or a link can't be read.
   | mistake(Text)     // Anything else is wrong, such as an option, a model or an address.
 
+fn main() -> u8 {
+  command = cli.read<Command>(program_name) catch e { return cli.report(e) }
+  run(command) catch e {
+    return match e {
+      Failure(:unreadable(message)) => report(1, message)
+      Failure(:mistake(message)) => report(2, message)
+      io.Error(error) => report(2, error.unquoted())
+    }
+  }
+
+  0
+}
+
+fn run(command: Command) {
+  // Only train writes a file, which is a new one, and no larger than was asked.
+  claim never uses files except [files.read, io.save_new]
+  claim before io.save_new(_, file, _) {
+    command is :train(_, options) and file.size <= options.max_bytes
+  }
+
+  match command {
+    :train(samples, options) => train(samples.path(), options.out.path(), options.max_bytes)
+    :pack(addresses, coding) => pack(addresses, coding)
+    :unpack(operands, coding) => unpack(operands, coding)
+    :explain(address, coding) => explain(address, coding)
+    :link(addresses, options) => link(addresses, options)
+    :follow(operands, options) => follow(operands, options)
+  }
+}
+
 fn train(source: Path?, out: Path, max_bytes: ModelSize) {
   // A stray space would make two samples of one, and the model would then hold all of its text.
   claim before training.train(listed, _) {
@@ -81,89 +111,11 @@ fn train(source: Path?, out: Path, max_bytes: ModelSize) {
   io.print_error("the model has {words} in {file.size} bytes")
 }
 
-fn read_samples(source: Path?) -> Samples {
-  var samples = Samples()
-  io.reader_or_stdin(source).each_line(line => samples.add_line(line))
-  if samples.all.is_empty() { fail Failure.mistake("there are no sample addresses") }
-  samples
-}
-
-fn save_model(path: Path, file: [u8]) {
-  io.save_new(path, file) catch io.Error { reason: :exists, .. } {
-    fail Failure.mistake("{path} exists, and printed codes may need it, so choose another name")
-  }
-}
-
-fn load_model(path: Path) -> Model {
-  file = io.reader(path).read_all(model_file.max_size)
-  Model(model_file.read(file) catch e { fail Failure.mistake("{path}: {e.message}") })
-}
-
-// Whether this is the alphabet that the options ask for.
-spec fn Coding.asks_for(self, letters: Alphabet) -> Bool {
-  if @characters is some(own) { return letters.characters == own.text().bytes }
-  if @alphabet is some(named) { return letters.characters == named.characters.bytes }
-  letters.characters == Preset.qr.characters.bytes
-}
-
-fn Coding.letters(self) -> Alphabet {
-  claim if succeeds { @asks_for(result) }
-
-  characters = if @characters is some(own) {
-    own.text()
-  } else {
-    copy (@alphabet else :qr).characters
-  }
-
-  Alphabet(characters) catch e { fail Failure.mistake(e.message) }
-}
-
-// Prints a line for each operand, or if there are none, for each line of standard input. `answer`
-// is also given its number, counted from 1, to use in messages.
-fn answer_each(operands: [Text], answer: fn([u8], Int) -> List<u8> fails Failure) {
-  var number = 0
-  io.with_stdout(add => each_input(operands, input => {
-    number += 1
-    add(concat([answer(input, number), "\n"]))
-  }))
-}
-
-fn each_input<E>(operands: [Text], handle: fn([u8]) fails E) {
-  if operands.is_empty() {
-    io.stdin().each_line(handle)
-  } else {
-    for operand in operands { handle(system.raw_name_bytes(operand)) }
-  }
-}
-
 fn pack(addresses: [Text], coding: Coding) {
   claim before codec.pack(_, used, _) { coding.asks_for(used) }
 
   (letters, trained) = (coding.letters(), load_model(coding.model.path()))
   answer_each(addresses, (address, _) => codec.pack(trained, letters, address))
-}
-
-// A code may start with a dash, so only its alphabet can tell it from an unknown option. No slip is
-// forgiven here, since in capitals most options would be codes.
-fn codes_in(operands: [Operand], letters: Alphabet) -> List<Text> {
-  var codes = List<Text>(), may_be_option = true
-  for operand in operands {
-    :word(word) = operand else {
-      may_be_option = false
-      continue
-    }
-
-    code = word.text()
-    if may_be_option
-        and code.starts_with("-")
-        and code.bytes.any(c => not letters.characters.has(c)) {
-      fail Failure.mistake("unknown option {code} (see --help)")
-    }
-
-    codes.push(code)
-  }
-
-  codes
 }
 
 fn unpack(operands: [Operand], coding: Coding) {
@@ -217,20 +169,81 @@ fn follow(operands: [cli.AnyText], options: Following) {
   })
 }
 
-fn run(command: Command) {
-  // Only train writes a file, which is a new one, and no larger than was asked.
-  claim never uses files except [files.read, io.save_new]
-  claim before io.save_new(_, file, _) {
-    command is :train(_, options) and file.size <= options.max_bytes
+fn read_samples(source: Path?) -> Samples {
+  var samples = Samples()
+  io.reader_or_stdin(source).each_line(line => samples.add_line(line))
+  if samples.all.is_empty() { fail Failure.mistake("there are no sample addresses") }
+  samples
+}
+
+fn save_model(path: Path, file: [u8]) {
+  io.save_new(path, file) catch io.Error { reason: :exists, .. } {
+    fail Failure.mistake("{path} exists, and printed codes may need it, so choose another name")
+  }
+}
+
+fn load_model(path: Path) -> Model {
+  file = io.reader(path).read_all(model_file.max_size)
+  Model(model_file.read(file) catch e { fail Failure.mistake("{path}: {e.message}") })
+}
+
+// Whether this is the alphabet that the options ask for.
+spec fn Coding.asks_for(self, letters: Alphabet) -> Bool {
+  if @characters is some(own) { return letters.characters == own.text().bytes }
+  if @alphabet is some(named) { return letters.characters == named.characters.bytes }
+  letters.characters == Preset.qr.characters.bytes
+}
+
+fn Coding.letters(self) -> Alphabet {
+  claim if succeeds { @asks_for(result) }
+
+  characters = if @characters is some(own) {
+    own.text()
+  } else {
+    copy (@alphabet else :qr).characters
   }
 
-  match command {
-    :train(samples, options) => train(samples.path(), options.out.path(), options.max_bytes)
-    :pack(addresses, coding) => pack(addresses, coding)
-    :unpack(operands, coding) => unpack(operands, coding)
-    :explain(address, coding) => explain(address, coding)
-    :link(addresses, options) => link(addresses, options)
-    :follow(operands, options) => follow(operands, options)
+  Alphabet(characters) catch e { fail Failure.mistake(e.message) }
+}
+
+// A code may start with a dash, so only its alphabet can tell it from an unknown option. No slip is
+// forgiven here, since in capitals most options would be codes.
+fn codes_in(operands: [Operand], letters: Alphabet) -> List<Text> {
+  var codes = List<Text>(), may_be_option = true
+  for operand in operands {
+    :word(word) = operand else {
+      may_be_option = false
+      continue
+    }
+
+    code = word.text()
+    if may_be_option
+        and code.starts_with("-")
+        and code.bytes.any(c => not letters.characters.has(c)) {
+      fail Failure.mistake("unknown option {code} (see --help)")
+    }
+
+    codes.push(code)
+  }
+
+  codes
+}
+
+// Prints a line for each operand, or if there are none, for each line of standard input. `answer`
+// is also given its number, counted from 1, to use in messages.
+fn answer_each(operands: [Text], answer: fn([u8], Int) -> List<u8> fails Failure) {
+  var number = 0
+  io.with_stdout(add => each_input(operands, input => {
+    number += 1
+    add(concat([answer(input, number), "\n"]))
+  }))
+}
+
+fn each_input<E>(operands: [Text], handle: fn([u8]) fails E) {
+  if operands.is_empty() {
+    io.stdin().each_line(handle)
+  } else {
+    for operand in operands { handle(system.raw_name_bytes(operand)) }
   }
 }
 
@@ -238,17 +251,4 @@ fn warn(message: Str) { io.print_error("{program_name}: warning: {message}") }
 
 fn report(exit_code: u8, message: Str) -> u8 {
   io.report(exit_code, "{system.unquoted_line(program_name)}: {system.unquoted_line(message)}")
-}
-
-fn main() -> u8 {
-  command = cli.read<Command>(program_name) catch e { return cli.report(e) }
-  run(command) catch e {
-    return match e {
-      Failure(:unreadable(message)) => report(1, message)
-      Failure(:mistake(message)) => report(2, message)
-      io.Error(error) => report(2, error.unquoted())
-    }
-  }
-
-  0
 }
