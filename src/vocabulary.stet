@@ -56,12 +56,11 @@ pub fn worth_keeping(words: [Word], surveys: [Survey], price: F64) -> List<Word>
 // A new word, and the places where it would be used.
 pub data Proposal { word: Word, places: List<Place> }
 
-// A repeated text, and a limit on what it would bring in as a word.
-type Candidate { repeat: Repeat, profit: F64 }
-
-fn is_better(a: Candidate, b: Candidate) -> Bool { a.profit > b.profit }
-
 // Picks the most profitable new words that fit in `room` bytes of the file.
+//
+// A long text, which fills a word, is cut to its best end before it's ranked. Long texts that begin
+// alike may be cut to the same word, so a word can be picked several times, and `Picks` joins
+// those.
 pub fn worth_adding(
   repeats: Repeats,
   words: [Word],
@@ -69,50 +68,44 @@ pub fn worth_adding(
   price: F64,
   room: Int,
 ) -> List<Proposal> {
-  var appraiser = Appraiser {
-    repeats,
-    words,
-    surveys,
-    price,
-    piece_count: surveys.sum(survey => survey.placed.size),
-    taken: repeats.samples.map(sample => List.filled(sample.size, false)),
-  }
-
-  candidates = parallel.map(repeats.all, found => {
-    repeat = appraiser.with_best_end(found)
-    Candidate { repeat, profit: appraiser.appraise(repeat).profit }
-  })
-
-  var queue = Heap.of(candidates.filter(candidate => candidate.profit > 0.0), is_better)
-  var proposals = List<Proposal>(), room_left = room
+  var appraiser = Appraiser(repeats, words, surveys, price)
+  var queue = appraiser.rank_candidates()
+  var picks = Picks { room_left: room }
   while queue.pop(is_better) is some(candidate) {
     word: Word = copy repeats.text_of(candidate.repeat)
-    most_bytes = file_bytes(word, [], [])  // Its neighbors may be about to be dropped.
-    if most_bytes > room_left or words.has(word) { continue }
+    if not picks.has_room_for(word) or words.has(word) { continue }
 
-    // A word that's been picked since may have taken some of this one's places.
-    appraisal = appraiser.appraise(candidate.repeat)
-    if appraisal.profit <= 0.0 { continue }
-    if appraisal.profit < candidate.profit {
-      queue.push(Candidate { ..candidate, profit: appraisal.profit }, is_better)
-      continue
-    }
-
-    for place in appraisal.places {
-      appraiser.taken[place.sample][place.at..place.at + word.size].fill(true)
-    }
-
-    // Repeats that begin alike may have been cut to the same word.
-    if proposals.find_where(earlier => earlier.word == word) is some(index) {
-      proposals[index].places.append(appraisal.places)
-    } else {
-      room_left -= most_bytes
-      proposals.push(Proposal { word, places: appraisal.places })
-    }
+    places = appraiser.confirm_or_requeue(candidate, edit queue) else continue
+    appraiser.mark_taken(places, word.size)
+    picks.add(word, places)
   }
 
-  proposals
+  picks.proposals
 }
+
+// The words that have been picked, each listed once.
+type Picks { proposals: List<Proposal> = [], room_left: Int }
+
+// A word is given the room that it would take alone, since its neighbors may be about to be
+// dropped.
+fn room_needed(word: Word) -> Int { file_bytes(word, [], []) }
+
+fn Picks.has_room_for(self, word: Word) -> Bool { room_needed(word) <= @room_left }
+
+// A word that's picked again gains places, and takes no more room.
+fn Picks.add(edit self, take word: Word, take places: List<Place>) {
+  if @proposals.find_where(earlier => earlier.word == word) is some(index) {
+    @proposals[index].places.append(places)
+  } else {
+    @room_left -= room_needed(word)
+    @proposals.push(Proposal { word, places })
+  }
+}
+
+// A repeated text, and a limit on what it would bring in as a word.
+type Candidate { repeat: Repeat, profit: F64 }
+
+fn is_better(a: Candidate, b: Candidate) -> Bool { a.profit > b.profit }
 
 type Appraiser {
   repeats: read Repeats,
@@ -121,6 +114,62 @@ type Appraiser {
   price: F64,
   piece_count: Int,
   taken: List<List<Bool>>,  // The bytes of each sample that a proposal already covers.
+}
+
+fn Appraiser.new(repeats: Repeats, words: [Word], surveys: [Survey], price: F64) -> Appraiser {
+  Appraiser {
+    repeats,
+    words,
+    surveys,
+    price,
+    piece_count: surveys.sum(survey => survey.placed.size),
+    taken: repeats.samples.map(sample => List.filled(sample.size, false)),
+  }
+}
+
+// The repeats that would make a profit, each as if it were the only new word.
+fn Appraiser.rank_candidates(self) -> Heap<Candidate> {
+  candidates = parallel.map(@repeats.all, found => {
+    repeat = if found.size < max_word_size { found } else { @cut_to_best_end(found) }
+    Candidate { repeat, profit: @appraise(repeat).profit }
+  })
+
+  Heap.of(candidates.filter(candidate => candidate.profit > 0.0), is_better)
+}
+
+// A long text's repeat stops where a word is full, which is an arbitrary byte. That may be inside a
+// word that the model already has, and then what comes before that word could never be learned. So
+// this ends it where it saves the most. Its places have the same text, so one stands for them all.
+fn Appraiser.cut_to_best_end(self, long: Repeat) -> Repeat {
+  place = @repeats.places_of(long)[0]
+  var best = max_word_size
+  for size in reverse 2..max_word_size {
+    if @saving_at(place, size) > @saving_at(place, best) { best = size }
+  }
+
+  Repeat { ..long, size: u8(best) }
+}
+
+// Returns the candidate's places if it's still worth as much as when it was ranked. But a word
+// that's been picked since may have taken some. Then it's ranked again, or dropped if it no longer
+// pays.
+fn Appraiser.confirm_or_requeue(
+  self,
+  candidate: Candidate,
+  edit queue: Heap<Candidate>,
+) -> List<Place>? {
+  appraisal = @appraise(candidate.repeat)
+  if appraisal.profit <= 0.0 { return none }
+  if appraisal.profit < candidate.profit {
+    queue.push(Candidate { ..candidate, profit: appraisal.profit }, is_better)
+    return none
+  }
+
+  appraisal.places
+}
+
+fn Appraiser.mark_taken(edit self, places: [Place], size: Int) {
+  for place in places { @taken[place.sample][place.at..place.at + size].fill(true) }
 }
 
 type Appraisal { profit: F64, places: List<Place> }
@@ -149,21 +198,6 @@ fn Appraiser.appraise(self, repeat: Repeat) -> Appraisal {
 
   bytes = added_file_bytes(@repeats.text_of(repeat), @words)
   Appraisal { profit: savings.profit(bytes, @price), places: used }
-}
-
-// A text that's too long for one word is cut off at an arbitrary byte. That may be inside a word
-// that the model already has, and then what comes before that word could never be learned. So this
-// ends it where it saves the most. Its places have the same text, so one stands for them all.
-fn Appraiser.with_best_end(self, repeat: Repeat) -> Repeat {
-  if repeat.size < max_word_size { return repeat }
-
-  place = @repeats.places_of(repeat)[0]
-  var best = max_word_size
-  for size in reverse 2..max_word_size {
-    if @saving_at(place, size) > @saving_at(place, best) { best = size }
-  }
-
-  Repeat { ..repeat, size: u8(best) }
 }
 
 fn Appraiser.saving_at(self, place: Place, size: Int) -> Int {
