@@ -3,7 +3,7 @@
 // A row or a favorite takes room in the file, so it has to earn its place: it's kept only if the
 // bits that it saves on the samples exceed a price for each of its bytes. The price is then raised
 // until the file fits.
-import ./lexicon { Context, Lexicon, Tier }
+import ./lexicon { Context, Lexicon, Tier, tier_count }
 import ./model { Favorite, Learned, Level, Row }
 import ./model_file
 
@@ -23,6 +23,14 @@ const discount = 0.7
 pub const favorite_bytes = 2.5
 const row_bytes = 3.0
 
+// Each price that's tried means fitting every row. So the price climbs by this large factor until
+// the file fits, and the last step is then narrowed down.
+const price_step = 4.0
+
+// The search stops once a price that fits is within this factor of one that doesn't, since prices
+// that close keep nearly the same rows.
+const price_tolerance = 1.02
+
 // The words have to fit by themselves.
 pub fn fit(pieces: Lexicon, counts: Map<Sighting, Int>, max_bytes: Int) -> Fitted {
   require fits(Learned { words: pieces.words }, max_bytes)
@@ -33,10 +41,10 @@ pub fn fit(pieces: Lexicon, counts: Map<Sighting, Int>, max_bytes: Int) -> Fitte
   var best = fit_at_price(pieces, evidence, min_price), too_low = min_price
   while not fits(best.learned, max_bytes) {
     too_low = best.price
-    best = fit_at_price(pieces, evidence, 4.0 * too_low)
+    best = fit_at_price(pieces, evidence, price_step * too_low)
   }
 
-  while best.price > 1.02 * too_low {
+  while best.price > price_tolerance * too_low {
     between = fit_at_price(pieces, evidence, (too_low * best.price).sqrt())
     if fits(between.learned, max_bytes) { best = between } else { too_low = between.price }
   }
@@ -86,12 +94,15 @@ fn group(sightings: [Sighting], tier: Tier) -> List<Group> {
   groups
 }
 
+// Each tier depends on the others, so they're fitted in turn this many times. More passes would
+// take longer at every price. It's unrelated to the number of tiers.
+const passes = 3
+
 // A tier is fitted to what the tier above leaves it, given what the tier below already predicts.
-// Each depends on the others, so they're fitted in turn a few times.
-fn Evidence.rows(self, price: F64) -> [List<Row>; 3] {
-  var rows: [List<Row>; 3] = [[], [], []]
-  var kept_fractions = List.filled(3, List.filled(@counts.size, 0.0))
-  for _ in 0..3 {
+fn Evidence.rows(self, price: F64) -> [List<Row>; tier_count] {
+  var rows: [List<Row>; tier_count] = [[], [], []]
+  var kept_fractions = List.filled(tier_count, List.filled(@counts.size, 0.0))
+  for _ in 0..passes {
     var chances = copy @built_in_chances
     for tier, groups in @groups {
       var counts = copy @counts
@@ -149,11 +160,19 @@ fn fit_group(
 // How often a cell was seen, and how likely the tier below makes it.
 type Tally { count: F64, chance_below: F64 }
 
+// A row's shares have settled once a round moves its fallback by less than this. They needn't be
+// exact, since the file rounds each to a level, and levels are at least 3% apart.
+const settled_change = 0.002
+
+// Shares may never settle, as when a cell keeps going in and out of the row, so this ends the
+// search.
+const max_settling_rounds = 30
+
 // Each cell's share of the row, which tops up what it gets from the fallback to how often it was
 // seen. The share is 0 if that isn't worth its price.
 fn worthwhile_shares(tallies: [Tally], visits: F64, price: F64) -> List<F64> {
   var shares = List.filled(tallies.size, 0.0), profit = 0.0
-  for _ in 0..30 {
+  for _ in 0..max_settling_rounds {
     // A smaller fallback calls for larger shares, so this repeats until the two settle.
     fallback = 1.0 - shares.sum()
     profit = 0.0
@@ -164,7 +183,7 @@ fn worthwhile_shares(tallies: [Tally], visits: F64, price: F64) -> List<F64> {
       profit += max(gain, 0.0)
     }
 
-    if (1.0 - shares.sum() - fallback).abs() < 0.002 { break }
+    if (1.0 - shares.sum() - fallback).abs() < settled_change { break }
   }
 
   if profit <= price * row_bytes { shares.fill(0.0) }

@@ -190,6 +190,8 @@ pub fn Lexicon.contexts(self, address: [u8]) -> List<Context> {
 // The three ways in which a model looks at a context, from the most general to the most specific.
 pub type Tier = anywhere | after_byte | after_cue
 
+pub const tier_count = Tier.all.size
+
 // Contexts that look the same to a tier have the same key.
 pub fn Context.key(self, tier: Tier) -> Int {
   claim never panics

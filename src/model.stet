@@ -9,7 +9,7 @@ part proofs/model
 
 import ./coder { Interval }
 import ./cost
-import ./lexicon { Context, Lexicon, Tier, Word }
+import ./lexicon { Context, Lexicon, Tier, Word, tier_count }
 
 // A weight on a scale where adding 16 doubles it.
 pub type Level = u8
@@ -20,7 +20,7 @@ pub data Row { key: Size, fallback: Level, favorites: List<Favorite> }
 // What training learns, and a model's file holds. Words, keys and symbols are in ascending order.
 pub data Learned {
   words: List<Word> = [],
-  rows: [List<Row>; 3] = [[], [], []],  // Indexed by Tier.
+  rows: [List<Row>; tier_count] = [[], [], []],  // Indexed by Tier.
 }
 
 // Whether the rows name only contexts and symbols that there are.

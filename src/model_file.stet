@@ -14,7 +14,7 @@
 import crc
 import cursor { Cursor }
 import leb128
-import ./lexicon { Tier, Word }
+import ./lexicon { Tier, Word, tier_count }
 import ./model { Favorite, Learned, Row }
 
 const magic = "SLM1"
@@ -101,7 +101,7 @@ fn read_body(body: [u8]) -> Learned {
   for done, tier in Tier.all {
     // What's been read so far is a sound model by itself.
     invariant learned.is_sound() and symbol_count == lexicon.first_word_symbol + learned.words.size
-    invariant every later in done..3 { learned.rows[later].size == 0 }
+    invariant every later in done..tier_count { learned.rows[later].size == 0 }
 
     var next_key: Size = 0
     for _ in 0..input.varint_size() {
