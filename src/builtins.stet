@@ -12,6 +12,10 @@ pub data Entry { kind: Kind, pattern: Pattern, weight: Int }
 // The piece that ends every address. It has no bytes.
 pub const end_symbol = 0
 
+// The most bytes in any piece, whether it's built in or a model's word. A longer identifier or text
+// takes several pieces. Printed codes and saved models depend on this, so it can never change.
+pub const max_piece_size = 64
+
 // What a model's words weigh together. The rest add up to about ten times this.
 pub const words_weight = 100_000
 
@@ -22,7 +26,7 @@ pub const all: List<Entry> = list_all()
 pub proof fn suit_any_address() {
   claim every c in 0..256 { all[1 + c].pattern == [patterns.Slot.exactly(u8(c))] }
   claim all[end_symbol].pattern.size == 0
-  claim every symbol in 1..all.size { 1 <= all[symbol].pattern.size <= max_run }
+  claim every symbol in 1..all.size { 1 <= all[symbol].pattern.size <= max_piece_size }
   claim every symbol in 0..all.size { all[symbol].weight >= 1 }
   claim all.sum(entry => entry.weight) <= 2_000_000
 }
@@ -127,14 +131,11 @@ const identifier_classes: List<CharClass> = [
   :not_ascii,
 ]
 
-// A longer identifier takes several pieces.
-const max_run = 64
-
 fn identifiers() -> List<Entry> {
   var entries = List<Entry>()
   for class in identifier_classes {
-    for size in 1..=max_run {
-      weight = if size == max_run { 1_000 } else { 3_200 / max(size, 8) }
+    for size in 1..=max_piece_size {
+      weight = if size == max_piece_size { 1_000 } else { 3_200 / max(size, 8) }
       entries.push(Entry { kind: :identifier, pattern: run_of(class, size), weight })
     }
   }

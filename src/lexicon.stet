@@ -1,9 +1,11 @@
 // A model's pieces, and the contexts in which it predicts them.
-import ./builtins { Entry }
+import ./builtins { Entry, max_piece_size }
 import ./cost
 import ./patterns { Matcher, Pattern, Slot, begins_with }
 
-pub const max_word_size = 64
+// A word is a piece like any other. One limit for them all keeps each piece's size within a u8 and
+// its cost within a u32, and bounds how deep the matcher recurses.
+pub const max_word_size = max_piece_size
 
 // No model's file has room for this many.
 pub const max_words = 65_536
@@ -69,7 +71,7 @@ pub fn Lexicon.new(take words: List<Word>) -> Lexicon {
   }
 
   for edit cues in cues_ending_in { cues.sort_by(index => -words[index].size) }
-  prove every entry in entries { entry.pattern.size <= 64 }
+  prove every entry in entries { entry.pattern.size <= max_piece_size }
   matcher = Matcher(entries.map(entry => entry.pattern))
   slot_costs = entries.map(entry => u32(slot_cost(entry.pattern)))
   Lexicon { words, entries, slot_costs, matcher, cues_ending_in }
@@ -87,7 +89,7 @@ pub spec fn slots_cost(pattern: [Slot]) -> Int {
 }
 
 fn slot_cost(pattern: Pattern) -> Int {
-  require pattern.size <= max_word_size
+  require pattern.size <= max_piece_size
 
   claim never panics
   claim result == slots_cost(pattern)
@@ -95,10 +97,13 @@ fn slot_cost(pattern: Pattern) -> Int {
   pattern.sum(slot => if slot is :one_of(class) { cost.of_one_in(class.members().size) } else { 0 })
 }
 
-// Each piece but the end has from 1 to 64 bytes, and a weight.
+// Each piece but the end has from 1 to `max_piece_size` bytes, and a weight.
 pub proof fn sizes_are_in_range(pieces: Lexicon) {
   claim pieces.entries[builtins.end_symbol].pattern.size == 0
-  claim every symbol in 1..pieces.entries.size { 1 <= pieces.entries[symbol].pattern.size <= 64 }
+  claim every symbol in 1..pieces.entries.size {
+    1 <= pieces.entries[symbol].pattern.size <= max_piece_size
+  }
+
   claim every symbol in 0..pieces.entries.size { pieces.entries[symbol].weight >= 1 }
 
   builtins.suit_any_address()

@@ -66,6 +66,10 @@ fn put_row(edit out: List<u8>, row: Row) {
 
 fn put_number(edit out: List<u8>, number: Int) { leb128.put(edit out, u64(number)) }
 
+// What a word takes in the file, if it shares this many bytes with the word before. Two numbers
+// come ahead of its other bytes, and a word is short enough that each of them takes one byte.
+pub fn word_entry_size(word: [u8], shared: Size) -> Int { 2 + word.size - shared }
+
 pub fn shared_prefix_size(a: [u8], b: [u8]) -> Size {
   var size = 0
   while size < a.size and size < b.size and a[size] == b[size] { size += 1 }

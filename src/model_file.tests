@@ -24,6 +24,17 @@ test "the format, worked by hand" {
   expect write(Learned {}).size == min_size
 }
 
+test "a word of any size takes as many bytes as word_entry_size says" {
+  first: Word = List.filled(lexicon.max_word_size, u8('a'))
+  before = write(Learned { words: [first] }).size
+  for size in 2..=lexicon.max_word_size {
+    for shared in 0..size {
+      word: Word = List.filled_by(size, at => if at < shared { u8('a') } else { u8('b') })
+      expect write(Learned { words: [first, word] }).size - before == word_entry_size(word, shared)
+    }
+  }
+}
+
 test "a model reads back" (seed: u8) {
   learned = fixtures.arbitrary_learned(seed)
   expect read(write(learned)) == learned

@@ -4,7 +4,7 @@ import parallel
 import ./cost
 import ./fitting { favorite_bytes }
 import ./lexicon { Word, first_word_symbol, max_word_size }
-import ./model_file { shared_prefix_size }
+import ./model_file { shared_prefix_size, word_entry_size }
 import ./repeats { Place, Repeat, Repeats }
 import ./survey { Survey }
 
@@ -27,7 +27,8 @@ fn Savings.profit(self, file_bytes: Int, price: F64) -> F64 {
 // What a word adds to the file's list, where it shares its beginning with a neighbor.
 fn file_bytes(word: [u8], before: [Word], after: [Word]) -> Int {
   neighbors = before.last_items(1) + after.first_items(1)
-  2 + word.size - (neighbors.map(other => shared_prefix_size(word, other)).max() else 0)
+  shared = neighbors.map(other => shared_prefix_size(word, other)).max() else 0
+  word_entry_size(word, shared)
 }
 
 fn added_file_bytes(word: [u8], words: [Word]) -> Int {
