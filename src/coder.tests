@@ -16,8 +16,8 @@ fn encode(choices: [Interval], base: Base) -> List<u8> {
   encoder.finish()
 }
 
-// Follows the choices for as long as the code lies in each.
-fn follow(code: [u8], base: Base, choices: [Interval]) -> Decoder {
+// Accepts the choices for as long as the code lies in each.
+fn decode(code: [u8], base: Base, choices: [Interval]) -> Decoder {
   from code
   require code.all(digit => digit < base)  // As `unpack` is proved to make sure.
 
@@ -34,7 +34,7 @@ fn follow(code: [u8], base: Base, choices: [Interval]) -> Decoder {
 fn check(choices: [Interval], base: Base) {
   code = encode(choices, base)
   expect code.all(digit => digit < base)
-  follow(code, base, choices).finish()
+  decode(code, base, choices).finish()
 
   bits = choices.sum(choice => (F64(choice.total) / F64(choice.size)).log2() + 0.0004)
   expect F64(code.size) <= (bits / F64(base).log2()).ceil()
@@ -96,9 +96,9 @@ test "no shorter code lies in the range" {
 
 test "only the code that the encoder writes is accepted" {
   choices = [Interval { start: 1, size: 1, total: 3 }]
-  follow([4], 10, choices).finish()
-  expect follow([5], 10, choices).finish() fails Unreadable {}
-  expect follow([4, 0], 10, choices).finish() fails Unreadable {}
-  expect follow([7], 10, [tenth(7), tenth(0), tenth(0), tenth(0)]) fails Unreadable {}
+  decode([4], 10, choices).finish()
+  expect decode([5], 10, choices).finish() fails Unreadable {}
+  expect decode([4, 0], 10, choices).finish() fails Unreadable {}
+  expect decode([7], 10, [tenth(7), tenth(0), tenth(0), tenth(0)]) fails Unreadable {}
   expect Decoder(List.filled(30, u8(9)), 10).point(3) fails Unreadable {}
 }

@@ -61,7 +61,7 @@ pub fn Lattice.pieces_at(self, at: Int) -> List<Piece> {
   @model.lexicon.prefixes_of(@address[at..]).map(symbol => Piece {
     symbol,
     size: u8(@model.lexicon.entries[symbol].pattern.size),
-    cost: odds.cost(symbol) + @model.lexicon.slot_costs[symbol],
+    cost: odds.cost(symbol) + @model.lexicon.fill_costs[symbol],
   })
 }
 
@@ -120,7 +120,7 @@ fn best_first_piece(pieces: [Piece], rest: [Int]) -> Piece {
   best
 }
 
-pub fn Routes.follow(self) -> List<Piece> {
+pub fn Routes.cheapest_division(self) -> List<Piece> {
   claim never panics
   claim terminates
   claim result == route_from(0, @first_pieces)
@@ -150,7 +150,7 @@ pub fn Lattice.cheapest(self) -> List<Piece> {
     no_division_costs_less(self, routes, 0, other)
   }
 
-  routes.follow()
+  routes.cheapest_division()
 }
 
 pub spec fn symbols_of(pieces: [Piece]) -> [u32] { pieces.map(piece => piece.symbol) }

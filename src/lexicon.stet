@@ -19,16 +19,16 @@ pub type Lexicon {
   pub readonly words: List<Word>,
   pub readonly entries: List<Entry>,  // Indexed by symbol.
   // For each symbol, the cost of saying what's in its open slots.
-  pub readonly slot_costs: List<u32>,
+  pub readonly fill_costs: List<u32>,
   matcher: Matcher,
   cues_ending_in: List<List<u32>>,  // For each byte, indexes into `words`, with the longest first.
 }
   claim @words.size <= max_words and @entries.size == first_word_symbol + @words.size
   claim lists_pieces(@entries, @words)
   claim @entries.sum(entry => entry.weight) <= 1 << 22
-  claim @slot_costs.size == @entries.size and @matcher.patterns.size == @entries.size
+  claim @fill_costs.size == @entries.size and @matcher.patterns.size == @entries.size
   claim every symbol in 0..@entries.size {
-    @slot_costs[symbol] == slots_cost(@entries[symbol].pattern)
+    @fill_costs[symbol] == slots_cost(@entries[symbol].pattern)
   }
   claim every symbol in 0..@entries.size { @matcher.patterns[symbol] == @entries[symbol].pattern }
   claim @cues_ending_in.size == 256
@@ -73,8 +73,8 @@ pub fn Lexicon.new(take words: List<Word>) -> Lexicon {
   for edit cues in cues_ending_in { cues.sort_by(index => -words[index].size) }
   prove every entry in entries { entry.pattern.size <= max_piece_size }
   matcher = Matcher(entries.map(entry => entry.pattern))
-  slot_costs = entries.map(entry => u32(slot_cost(entry.pattern)))
-  Lexicon { words, entries, slot_costs, matcher, cues_ending_in }
+  fill_costs = entries.map(entry => u32(cost_to_fill(entry.pattern)))
+  Lexicon { words, entries, fill_costs, matcher, cues_ending_in }
 }
 
 // What it costs to say which member of its class each open slot holds.
@@ -88,7 +88,8 @@ pub spec fn slots_cost(pattern: [Slot]) -> Int {
     + if last is :one_of(class) { Int(cost.of_one_in(class.members().size)) } else { 0 }
 }
 
-fn slot_cost(pattern: Pattern) -> Int {
+// The cost of filling all of a pattern's open slots. This is the code that `slots_cost` checks.
+fn cost_to_fill(pattern: Pattern) -> Int {
   require pattern.size <= max_piece_size
 
   claim never panics

@@ -32,7 +32,7 @@ pub fn placements(pieces: [Piece]) -> List<Placement> {
 pub fn Survey.new(model: Model, sample: [u8]) -> Survey {
   lattice = Lattice(model, sample)
   routes = lattice.routes()
-  placed = placements(routes.follow())
+  placed = placements(routes.cheapest_division())
   var word_uses = placed
     .filter(placement => placement.symbol >= first_word_symbol)
     .map(word => WordUse { at: word.at, symbol: word.symbol, saving: Int.max_value() })
