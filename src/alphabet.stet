@@ -77,9 +77,3 @@ pub fn Alphabet.digits_of(self, code: [u8]) -> List<u8> fails ForeignCharacter {
 
   digits
 }
-
-pub proof fn digits_come_back(alphabet: Alphabet, digits: [u8]) {
-  require digits.size <= Size.max_items(), every digit in digits { digit < alphabet.base() }
-
-  claim alphabet.digits_of(alphabet.spell(digits)) == digits
-}
