@@ -39,19 +39,6 @@ test "printed codes still read the same" {
   expect codec.pack(wedding, letters, printed_addresses[index]) == code.bytes
 }
 
-test "the built-in pieces and the alphabets haven't changed" {
-  var listing = Preset.all.flat_map(preset => concat([preset.characters, "\n"]))
-  for entry in builtins.all {
-    listing.extend("\n{entry.weight}")
-    for slot in entry.pattern {
-      listing.push(' ')
-      listing.extend(every_byte.filter(c => slot.accepts(c)))
-    }
-  }
-
-  expect crc.crc32(0, listing) == 1_440_509_158
-}
-
 // Each line has an alphabet, a code and its address, which has been percent-encoded once more.
 const printed_codes: [u8] = embed "../samples/printed-codes.txt"
 
@@ -69,6 +56,19 @@ test "so do codes for each printable character, each kind of piece and each alph
 
 // A few codes can't reach every context, row or rounding, so the rest of these tests try each part
 // of the format by itself.
+
+test "the built-in pieces and the alphabets haven't changed" {
+  var listing = Preset.all.flat_map(preset => concat([preset.characters, "\n"]))
+  for entry in builtins.all {
+    listing.extend("\n{entry.weight}")
+    for slot in entry.pattern {
+      listing.push(' ')
+      listing.extend(every_byte.filter(c => slot.accepts(c)))
+    }
+  }
+
+  expect crc.crc32(0, listing) == 1_440_509_158
+}
 
 fn keys_after(pieces: Lexicon, text: [u8]) -> List<Int> {
   context = pieces.contexts(text)[text.size]
