@@ -16,41 +16,31 @@ None.
 8. Every link that `link` prints gives back exactly my address, both by `follow` and on the page.
 9. Whatever the link, the page never offers anything but a web address, and the host that it shows
    is the one that Open leads to. It never goes there by itself.
-10. The page reads just the links that `follow` reads, and what's proved of unpacking a code as it's
-    written is true of it.
+10. The page reads just the links that `follow` reads. Both take a link's code exactly as it's
+    written, with no slip forgiven, so what's proved of unpacking such a code is true of both.
 11. The page loads nothing from other sites, and sends the code and the address nowhere.
 12. In the `typed` alphabet, my code gives the same address with any mix of these slips: small
     letters, stray spaces and tabs, O for 0, and I or L for 1.
-13. Only `unpack` forgives slips. `follow` and the page take a link's code exactly as it's written.
-14. Spaces and tabs around my samples never change the model.
+13. Spaces and tabs around my samples never change the model.
 
 ## Other rules
-- `train` never replaces a file, since printed codes may depend on the model that's there.
 - `train` ignores the samples' order, and refuses to run with none. A sample file of `-` is standard
   input. A model may be given from 12 to 65,536 bytes.
-- `train` trims only spaces and tabs. Other white space is part of the sample, and so is a CR that
-  isn't part of a line's ending, as when a space comes after it.
+- A CR that isn't part of a line's ending stays in the sample, as when a space comes after it.
 - `train` judges a sample after trimming it, and warns before it starts to learn. The warning counts
   each line of a repeated sample, and numbers the lines from 1, including those that were skipped.
-- `train` learns a shared text even if it's long. For 100 addresses that share a key of 65 to 200
-  letters and digits, and differ only in a guest's number, no code takes more than 12 characters in
-  `qr`, with a model of the default size.
-- An address is any bytes, up to a terabyte. It isn't checked or tidied, and `unpack` prints it
-  as it is.
+- For 100 samples that share a key of 65 to 200 letters and digits, and differ only in a guest's
+  number, no code takes more than 12 characters in `qr`, with a model of the default size.
+- `pack` doesn't check or tidy an address, and `unpack` prints its bytes with none escaped.
 - On standard input, LF or CR LF ends a line, and a byte-order mark at the start is dropped. To keep
   those in an address, give it as an operand.
 - Except in `train`, an empty line is the empty address, so output lines match input lines. Its code
-  may be empty.
-- `train`, `pack`, `explain` and `link` refuse an option that they don't know. `follow` takes it for
-  a link.
-- `unpack` names only its first unknown option, and gives all of it, with any value after `=`. A lone
-  `-` or a word such as `-3` is an unknown option too, unless it's wholly in the alphabet.
-- In `qr`, `unpack` takes `o` for O and not for 0, so that a code can be typed all in small letters.
-- `unpack` doesn't forgive a digit typed for a letter, or any white space but spaces and tabs.
-- `unpack` takes a line or an operand of nothing but stray spaces and tabs for the empty code.
+  may be empty, and `unpack` takes nothing but stray spaces and tabs for the empty code.
+- `train`, `pack`, `explain` and `link` refuse an option that they don't know, and `follow` takes it
+  for a link. `unpack` names only the first, and gives all of it, with any value after `=`. There, a
+  lone `-` or a word such as `-3` is an unknown option too, unless it's wholly in the alphabet.
 - `unpack` stops at the first code that it can't read, after printing the addresses before it.
   `follow` does the same with links, and `link` with addresses that aren't web addresses.
-- Models are trusted, and links aren't. A plain code has no check.
 - A link is the page's address as it was given, `#`, the code in the `url` alphabet, and a check
   character: the address's CRC-32 modulo 62, counted from zero through 0-9, A-Z and a-z.
 - The spaces and controls that a web address can't have are Unicode's: all of its white space, such
